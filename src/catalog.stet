@@ -1,0 +1,136 @@
+// All that's known about the source folder so far.
+import ./coverage { Coverage, Gap, Span }
+import ./events { Attempt, EntryId, Event, Finding, Job, Name, Permissions, Trouble, Version }
+
+pub data File { version: Version, permissions: Permissions, coverage: Coverage }
+  where coverage.length == version.length
+
+pub type Content =
+  | unknown(may_be_folder: Bool)
+  | folder(is_listed: Bool)
+  | file(File)
+  | link(target: Text)
+  | special
+
+pub data Entry {
+  path: Text,  // from the source folder, whose own path is empty
+  content: Content,
+  held_until: Size = 0,  // the first round in which it may be tried again
+  last_trouble: Trouble? = none,
+  is_placed: Bool = false,
+}
+
+pub fn Entry.file(self) -> read File? {
+  :file(file) = @content else return none
+  file
+}
+
+// Whether it belongs in the rescued tree, and isn't there yet.
+pub fn Entry.is_ready_to_place(self) -> Bool {
+  not @is_placed and match @content {
+    :folder(_) => true
+    :file(file) => file.coverage.is_whole()
+    :unknown(_) | :link(_) | :special => false
+  }
+}
+
+// An event that can't follow those before it.
+pub data Impossible {}
+
+fn Entry.mark(edit self, span: Span, status: coverage.Status) {
+  if edit @content is :file(file) and file.coverage.mark(span, status) { return }
+  fail Impossible {}
+}
+
+fn Entry.gap_at(self, span: Span) -> Gap { @file()?.coverage.gap_at(span) else fail Impossible {} }
+
+fn content_of(finding: Finding) -> Content {
+  match finding {
+    :folder => :folder(is_listed: false)
+    :file(version, permissions) =>
+      :file(File { version, permissions, coverage: Coverage.new(version.length) })
+    :link(target) => :link(target)
+    :special => :special
+  }
+}
+
+fn Entry.record(edit self, attempt: Attempt) {
+  match (attempt.job.task, attempt.outcome) {
+    (:inspect, :inspected(finding)) if @content is :unknown(_) => @content = content_of(finding)
+    (:list, :listed) if @content is :folder(_) => @content = :folder(is_listed: true)
+    (:read(span), :copied) => @mark(span, :recovered)
+    (:read(span), :unreadable(_)) =>
+      @mark(span, :missing(Gap { failures: @gap_at(span).failures + 1 }))
+    (_, :unreachable(_)) => {}
+    else => fail Impossible {}
+  }
+
+  @held_until = if attempt.outcome is :unreachable(_) { attempt.job.round + 1 } else { 0 }
+  if attempt.outcome.trouble() is some(trouble) { @last_trouble = trouble }
+}
+
+fn Entry.skip(edit self, span: Span) {
+  @mark(span, :missing(Gap { ..@gap_at(span), is_skipped: true }))
+}
+
+fn Entry.place(edit self) {
+  if not @is_ready_to_place() { fail Impossible {} }
+  @is_placed = true
+}
+
+fn Entry.start_over(edit self) {
+  if @is_placed { fail Impossible {} }
+  :file(file) = @content else fail Impossible {}
+  @content = content_of(:file(file.version, file.permissions))
+  @held_until = 0
+}
+
+pub type Catalog {
+  pub readonly source: Text? = none,
+  pub readonly entries: List<Entry>,
+  pub readonly stalled: (Job, Moment)? = none,  // a job whose outcome hasn't been recorded
+  paths: Set<Text> = Set(),
+}
+
+pub fn Catalog.new() -> Catalog {
+  Catalog { entries: [Entry { path: "", content: :folder(is_listed: false), is_placed: true }] }
+}
+
+// The entry that an event is about.
+pub fn subject(event: Event) -> EntryId {
+  match event {
+    :started(_, _) => 0
+    :stalled(job, _) => job.entry
+    :tried(attempt) => attempt.job.entry
+    :found(id, _) | :skipped(id, _) | :placed(id) | :lost_copy(id) => id
+  }
+}
+
+pub fn Catalog.apply(edit self, event: Event) {
+  id = subject(event)
+  if id >= @entries.size { fail Impossible {} }
+  match event {
+    :started(source, _) => @source = source
+    :stalled(job, at) => @stalled = (job, at)
+    :tried(attempt) => {
+      @entries[id].record(attempt)
+      @stalled = none
+    }
+    :found(_, names) => @add_names(id, names)
+    :skipped(_, span) => @entries[id].skip(span)
+    :placed(_) => @entries[id].place()
+    :lost_copy(_) => @entries[id].start_over()
+  }
+}
+
+// A folder that's listed again gives the same names again, so those that are known are left alone.
+fn Catalog.add_names(edit self, folder: EntryId, names: [Name]) {
+  if @entries[folder].content is not :folder(_) { fail Impossible {} }
+  prefix = if folder == 0 { "" } else { "{@entries[folder].path}/" }
+  for name in names {
+    path = prefix + name.text
+    if @paths.add(path) {
+      @entries.push(Entry { path, content: :unknown(name.may_be_folder) })
+    }
+  }
+}

@@ -1,0 +1,55 @@
+// Everything that can happen in a rescue. Its state is these events, applied in order.
+import system { FileTime }
+import ./coverage { Span }
+
+// An entry's position in the catalog. Entries are never removed, and 0 is the source folder.
+pub type EntryId = Size
+
+pub type Task = inspect | list | read(Span)
+
+// `round` is 0 for a first try, and rises with each retry.
+pub data Job { entry: EntryId, task: Task, round: Size }
+
+// Tells one version of a file from another, so that a copy never mixes two.
+pub data Version { length: Size, modified: FileTime }
+
+pub type Permissions = Int where 0 <= it <= 0o777
+
+// What a name on the drive turned out to be. A `special` one is a pipe, a socket or a device.
+pub type Finding = folder | file(Version, Permissions) | link(target: Text) | special
+
+// A name in a folder. Some file systems don't say in a listing whether it's a folder.
+pub data Name { text: Text, may_be_folder: Bool }
+
+pub type Trouble = error(Text) | hung | changed | interrupted
+
+pub fn Trouble.words(self) -> Text {
+  match self {
+    :error(message) => message
+    :hung => "no answer in time"
+    :changed => "it has changed since it was first seen"
+    :interrupted => "the run ended while waiting for it"
+  }
+}
+
+// `unreadable` blames the span that was read. `unreachable` blames the whole entry, as when a file
+// won't open, so that its bytes aren't narrowed down one block at a time for nothing.
+pub type Outcome = inspected(Finding) | listed | copied | unreadable(Trouble) | unreachable(Trouble)
+
+pub fn Outcome.trouble(self) -> Trouble? {
+  match self {
+    :unreadable(trouble) | :unreachable(trouble) => trouble
+    :inspected(_) | :listed | :copied => none
+  }
+}
+
+pub data Attempt { job: Job, at: Moment, took: Duration, outcome: Outcome }
+
+pub type Event =
+  | started(source: Text, at: Moment)
+  | stalled(Job, at: Moment)  // The job is taking a while, and may take the machine down with it.
+  | tried(Attempt)
+  | found(folder: EntryId, List<Name>)  // Even a listing that then fails may find some names.
+  | skipped(EntryId, Span)
+  | placed(EntryId)     // It's now in the rescued tree.
+  | lost_copy(EntryId)  // Someone removed or resized its incomplete copy.
