@@ -1,0 +1,100 @@
+// Decides what to try next. It uses no ports.
+import ./catalog { Catalog, Entry }
+import ./coverage { Coverage, Gap, Span, Stretch }
+import ./events { Event, Job, Task }
+import ./priorities { Priorities }
+import ./queue { Queue, Turn }
+
+pub const largest_piece = 1 << 20
+
+// How much to read at once, of bytes that have failed this often. Linux reads a file a page at a
+// time, so a smaller piece would save nothing more.
+table piece_size(failures: Size) -> Size {
+  0    => largest_piece
+  1    => 64 << 10
+  else => 4 << 10
+}
+
+// The next thing to do for one entry.
+pub data Step { task: Task, round: Size, is_skipped: Bool = false }
+
+// The first of the missing stretches that have been tried least.
+fn easiest_gap(coverage: Coverage) -> (Span, Gap)? {
+  var easiest: (Span, Gap)? = none
+  for stretch in coverage.stretches {
+    :missing(gap) = stretch.status else continue
+    if easiest is some((_, best)) and not is_easier(gap, best) { continue }
+    easiest = (stretch.span, gap)
+  }
+
+  easiest
+}
+
+fn is_easier(a: Gap, b: Gap) -> Bool { (a.failures, a.is_skipped) < (b.failures, b.is_skipped) }
+
+fn next_step(entry: Entry) -> Step? {
+  match entry.content {
+    :unknown(_) => Step { task: :inspect, round: entry.held_until }
+    :folder(false) => Step { task: :list, round: entry.held_until }
+    :file(file) => {
+      (span, gap) = try easiest_gap(file.coverage)
+      piece = Span { ..span, end: min(span.end, span.start + piece_size(gap.failures)) }
+      round = max(entry.held_until, gap.failures)
+      Step { task: :read(piece), round, is_skipped: gap.is_skipped }
+    }
+    :folder(true) | :link(_) | :special => none
+  }
+}
+
+fn turn_of(entry: Entry, priorities: Priorities) -> Turn? {
+  step = try next_step(entry)
+  rank = priorities.rank(entry.path, may_be_folder: entry.content is :unknown(true) | :folder(_))
+  Turn { round: step.round, is_skipped: step.is_skipped, rank }
+}
+
+pub type Plan { pub readonly catalog: Catalog, pub readonly priorities: Priorities, queue: Queue }
+
+pub fn Plan.new(take catalog: Catalog, take priorities: Priorities) -> Plan {
+  var queue = Queue.new()
+  for entry in catalog.entries { queue.push(turn_of(entry, priorities)) }
+  Plan { catalog, priorities, queue }
+}
+
+pub fn Plan.apply(edit self, event: Event) {
+  @catalog.apply(event)
+  for id in @queue.turns.size..@catalog.entries.size {
+    @queue.push(turn_of(@catalog.entries[id], @priorities))
+  }
+
+  id = catalog.subject(event)
+  @queue.set(id, turn_of(@catalog.entries[id], @priorities))
+}
+
+// Returns none when all that's left has been tried `tries` times.
+pub fn Plan.next(self, tries: Int) -> Job? {
+  id = try @queue.first()
+  step = next_step(@catalog.entries[id]) else panic("only an entry with work left has a turn")
+  if step.round >= tries { return none }
+  Job { entry: id, task: step.task, round: step.round }
+}
+
+// What to pass over if this job's read fails. Damage comes in runs, so it's as much again as the
+// trouble since the last good byte, which doubles the stride with each failure in a row. What has
+// been skipped once isn't skipped again in the same round.
+pub fn Plan.skip_after(self, job: Job) -> Span? {
+  :read(piece) = job.task else return none
+  stretches = (try @catalog.entries[job.entry].file()).coverage.stretches
+  var trouble_start = 0
+  for Stretch { span, status } in stretches {
+    if span.end <= piece.start {
+      if status is :recovered { trouble_start = span.end }
+      continue
+    }
+
+    end = min(span.end, piece.end + (piece.end - trouble_start))
+    if end <= piece.end or status is :missing(Gap { is_skipped: true, .. }) { return none }
+    return Span { start: piece.end, end }
+  }
+
+  none
+}
