@@ -1,5 +1,4 @@
 // Everything that can happen in a rescue. Its state is these events, applied in order.
-import system { FileTime }
 import ./coverage { Span }
 
 // An entry's position in the catalog. Entries are never removed, and 0 is the source folder.
@@ -11,7 +10,8 @@ pub type Task = inspect | list | read(Span)
 pub data Job { entry: EntryId, task: Task, round: Size }
 
 // Tells one version of a file from another, so that a copy never mixes two.
-pub data Version { length: Size, modified: FileTime }
+// The time is kept as the drive gave it, since a damaged one may give nanoseconds out of range.
+pub data Version { length: Size, modified_seconds: Int, modified_nanos: Int }
 
 pub type Permissions = Int where 0 <= it <= 0o777
 

@@ -1,5 +1,4 @@
 // Shorthands that several modules' tests share.
-import system { FileTime }
 import ./coverage { Span }
 import ./events { Attempt, EntryId, Event, Finding, Job, Name, Outcome, Task, Version }
 
@@ -12,7 +11,7 @@ pub fn found(folder: EntryId, names: [Str]) -> Event {
 }
 
 pub fn file_of(length: Size) -> Finding {
-  :file(Version { length, modified: FileTime.from_seconds(1_000) }, 0o644)
+  :file(Version { length, modified_seconds: 1_000, modified_nanos: 0 }, 0o644)
 }
 
 pub fn reading(start: Size, end: Size) -> Task { :read(Span { start, end }) }
