@@ -1,0 +1,169 @@
+// The copies on the good disk. Each is built in incomplete/, and moves to rescued/ once it's whole.
+import codec
+import file_details
+import io
+import sha256
+import system { FileTime }
+import unicode
+import ./catalog { Entry, File }
+import ./coverage { Span }
+import ./events { Version }
+
+pub const tree = "rescued"
+pub const copies = "incomplete"
+
+// The name keeps enough of the original to be recognized, in characters that any disk accepts. The
+// hash keeps it apart from every other file's, whatever they're called.
+pub fn copy_path(path: Str) -> Text {
+  (folder, name) = path.cut_last('/')
+  var stem = ""
+  for c in (name else folder).first_bytes(100).chars {
+    is_safe = unicode.is_letter(c) or c is '0'..='9' | '-' or (c == '.' and not stem.is_empty())
+    stem.push_char(if is_safe { c } else { '_' })
+  }
+
+  var hash = sha256.Sha256.new()
+  hash.add(path)
+  "{copies}/{stem}.{codec.hex(hash.digest()[..8])}.incomplete"
+}
+
+fn tree_path(path: Str) -> Text { "{tree}/{path}" }
+
+pub type Destination { top: io.Folder, unsynced: Set<Text> = Set() }
+
+pub fn Destination.open(path: Path) -> Destination {
+  top = io.Folder.open_to_edit(path)
+  top.make_folders(tree)
+  top.make_folders(copies)
+  Destination { top }
+}
+
+// The bytes aren't safe until `sync` has returned.
+pub fn Destination.write(edit self, path: Str, file: File, span: Span, bytes: [u8]) {
+  require file.coverage.gap_at(span) is not none, bytes.size == span.size()
+
+  name = copy_path(path)
+  target = if file.coverage.has_any_recovered() {
+    @top.open_to_write(name, create: false)
+  } else {
+    @create(name, file)
+  }
+
+  @unsynced.add(name)
+  target.write_at(span.start, bytes)
+  keep_time(target, file.version)
+  target.close()
+}
+
+fn Destination.create(self, name: Str, file: File) -> io.File {
+  @top.remove(name, durable: false)  // A crash may have left one that the journal knows nothing of.
+  target = @top.create_new(name, replacing: none, mode: file.permissions | 0o600)
+  target.resize(file.version.length)
+  target
+}
+
+fn keep_time(target: io.File, version: Version) {
+  if not 0 <= version.modified_nanos < 1_000_000_000 { return }  // The timestamp is damaged.
+  modified = FileTime.from_seconds(version.modified_seconds, version.modified_nanos)
+
+  // Some disks only let their owner set times, which is no reason to give up on the bytes.
+  file_details.set_metadata(target, modified: modified) catch io.Error {
+    reason: :denied | :unsupported,
+    ..,
+  } {}
+}
+
+pub fn Destination.sync(edit self) {
+  if @unsynced.is_empty() { return }
+
+  names = @unsynced.keys()
+  @top.sync_all(names + [Text(copies)]) catch e {
+    // Linux may never again save the blocks of a sync that failed, even if the next run writes them
+    // anew. Only a new file is safe to go on with.
+    for name in names { @renew(name) }
+    fail e
+  }
+
+  @unsynced.clear()
+}
+
+fn Destination.renew(self, name: Str) {
+  doubtful = @top.open(name)
+  @top.save_with(name, fill: add => doubtful.read_with(add))
+}
+
+pub type CopyState = intact | lost | resized
+
+// Checks a file that has recovered bytes, and that the journal doesn't know to be placed.
+pub fn Destination.check_copy(self, path: Str, file: File) -> CopyState {
+  if @top.stat(copy_path(path)) is some(stat) {
+    return if stat.size == file.version.length { :intact } else { :resized }
+  }
+
+  // The last run may have ended between moving it and saying so.
+  if file.coverage.is_whole() and @is_in_tree(path, file) { :intact } else { :lost }
+}
+
+fn Destination.is_in_tree(self, path: Str, file: File) -> Bool {
+  stat = @top.stat(tree_path(path)) else return false
+  stat.kind is :file and stat.size == file.version.length
+}
+
+// Puts folders and whole files in the rescued tree, durably, and replaces nothing that's there.
+// Returns why for each that the tree can't take, as when this disk doesn't allow its name.
+pub fn Destination.place(self, entries: [Entry]) -> List<io.Error?> {
+  require @unsynced.is_empty(), entries.all(entry => entry.is_ready_to_place())
+
+  // The folders are made safe first, or a power cut could take a file away with its new folder.
+  var folders = Set<Text>()
+  var refusals = entries.map(entry => refusal_of(() => @make_folders_for(entry, edit folders)))
+  @top.sync_all(folders.keys())
+
+  var changed = Set.of([Text(copies)])
+  for i, entry in entries {
+    if refusals[i] is none and entry.file() is some(file) {
+      refusals[i] = refusal_of(() => @move(entry.path, file, edit changed))
+    }
+  }
+
+  @top.sync_all(changed.keys())
+  refusals
+}
+
+// A failure that's about one name is returned. Any other means that the disk is in trouble.
+fn refusal_of(change: fn() fails io.Error) -> io.Error? {
+  change() catch e {
+    if e.reason is :exists | :invalid | :not_folder | :is_folder | :not_file | :link { return e }
+    fail e
+  }
+
+  none
+}
+
+fn parent_of(path: Str) -> Str { path.cut_last('/').0 }
+
+// Adds each folder on the way to `made`.
+fn Destination.make_folders_for(self, entry: Entry, edit made: Set<Text>) {
+  path = tree_path(entry.path)
+  var folder = if entry.content is :folder(_) { path[..] } else { parent_of(path) }
+  if made.has(folder) { return }
+  @top.make_folders(folder, durable: false)
+  while made.add(folder) { folder = parent_of(folder) }
+}
+
+// Adds what has to be synced to `changed`.
+fn Destination.move(self, path: Str, file: File, edit changed: Set<Text>) {
+  target = tree_path(path)
+  if file.version.length == 0 {
+    if not @is_in_tree(path, file) {
+      empty = @top.create_new(target, replacing: none, mode: file.permissions | 0o600)
+      keep_time(empty, file.version)
+    }
+
+    changed.add(target)
+  } else if @top.exists(copy_path(path)) or not @is_in_tree(path, file) {
+    @top.rename_new(copy_path(path), target, durable: false)
+  }
+
+  changed.add(parent_of(target))
+}

@@ -1,0 +1,96 @@
+import system { FakeDisk }
+import ./coverage { Coverage }
+
+with Fs, Disk, FileInfo, FileControl = FakeDisk.new()
+
+fn new_destination() -> Destination {
+  io.make_folders("to")
+  Destination.open("to")
+}
+
+fn new_file(length: Size) -> File {
+  version = Version { length, modified_seconds: 1_000, modified_nanos: 5 }
+  File { version, permissions: 0o440, coverage: Coverage.new(length) }
+}
+
+fn Destination.recover(edit self, path: Str, edit file: File, start: Size, text: Str) {
+  span = Span { start, end: start + text.size }
+  @write(path, file, span, text)
+  expect file.coverage.mark(span, :recovered)
+  @sync()
+}
+
+fn Destination.whole(edit self, path: Str, text: Str) -> Entry {
+  var file = new_file(text.size)
+  if not text.is_empty() { @recover(path, edit file, 0, text) }
+  Entry { path, content: :file(file) }
+}
+
+test "a copy has its full length from the start, with zeros for what's missing" {
+  var to = new_destination(), file = new_file(6)
+  to.recover("a/b", edit file, 4, "ef")
+  to.recover("a/b", edit file, 0, "a")
+  expect to.top.read(copy_path("a/b")) == "a\0\0\0ef".bytes
+  expect to.top.list_names(tree).is_empty()
+}
+
+test "what's placed outlasts a power cut, with its time and permissions" {
+  var to = new_destination()
+  folder = Entry { path: "x/empty", content: :folder(true) }
+  entries: List<Entry> = [to.whole("a/b/c", "text"), to.whole("nothing", ""), folder]
+  expect to.place(entries).all(refusal => refusal is none)
+
+  Disk.restart(each(0..10))
+  expect io.read_text("to/rescued/a/b/c") == "text" and io.read("to/rescued/nothing").is_empty()
+  expect Fs.is_folder("to/rescued/x/empty") and io.list_names("to/incomplete").is_empty()
+  expect file_details.metadata("to/rescued/a/b/c", false) is some(found)
+    and found.mode == 0o640
+    and found.modified == FileTime.from_seconds(1_000, 5)
+}
+
+test "placing can be done again after a crash" {
+  var to = new_destination()
+  entry = to.whole("a", each("", "text"))
+  for _ in 0..2 { expect to.place([entry]) == [none] }
+  expect entry.file() is some(file) and to.check_copy("a", file) == :intact
+}
+
+test "names that this disk can't tell apart don't replace each other" {
+  Fs.ignores_case = true
+  var to = new_destination()
+  entries: List<Entry> = [to.whole("ata", "first"), to.whole("ATA", "other")]
+  expect to.place(entries) is [none, some(io.Error { reason: :exists, .. })]
+  expect to.top.read_text("rescued/ata") == "first"
+  expect to.top.read_text(copy_path("ATA")) == "other"
+}
+
+test "a copy that someone removed or cut short is noticed" {
+  var to = new_destination(), file = new_file(6)
+  to.recover("a", edit file, 0, "abc")
+  expect to.check_copy("a", file) == :intact
+  to.top.save(copy_path("a"), "abc")
+  expect to.check_copy("a", file) == :resized
+  to.top.remove(copy_path("a"))
+  expect to.check_copy("a", file) == :lost
+}
+
+test "bytes that are written again after a failed sync are really saved" {
+  var to = new_destination(), file = new_file(8192)
+  (first, second) = ("a".repeat(4096), "b".repeat(4096))
+  to.recover("a", edit file, 0, first)
+  Fs.failing_syncs = 1
+  var unrecorded = copy file
+  expect to.recover("a", edit unrecorded, 4096, second) fails io.Error { .. }
+  to.recover("a", edit file, 4096, second)
+
+  Disk.restart(0)
+  expect io.Folder.open_to_read("to").read_text(copy_path("a")) == first + second
+}
+
+test "any path gives a copy a short, visible name that says what it is" (path: Text) {
+  name = copy_path(path.repeat(30)).trim_prefix("incomplete/")
+  expect name.ends_with(".incomplete") and name.size < 255 and not name.has('/')
+}
+
+expect copy_path("mapas/São João: 1.png").starts_with("incomplete/São_João__1.png.")
+expect copy_path("a/.x").starts_with("incomplete/_x.") and copy_path("a/.x") != copy_path("b/.x")
