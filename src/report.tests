@@ -1,0 +1,75 @@
+import ./samples { file_of, found, reading, tried }
+
+fn catalog_after(events: [Event]) -> Catalog {
+  var catalog = Catalog.new()
+  for event in events { catalog.apply(event) }
+  catalog
+}
+
+test "the map accounts for everything that isn't in the rescued tree" {
+  catalog = catalog_after([
+    :started("/mnt/old", Moment.epoch()),
+    found(0, ["whole", "torn", "dark", "box", "link", "stuck"]),
+    tried(0, :list, :listed),
+    tried(1, :inspect, :inspected(file_of(5_000))),
+    tried(1, reading(0, 5_000), :copied),
+    :placed(1),
+    tried(2, :inspect, :inspected(file_of(100))),
+    tried(2, reading(0, 40), :copied),
+    tried(2, reading(40, 50), :unreadable(:hung)),
+    tried(3, :inspect, :unreachable(:error("Input/output error"))),
+    tried(4, :inspect, :inspected(:folder)),
+    :placed(4),
+    tried(5, :inspect, :inspected(:link("whole"))),
+    tried(6, :inspect, :inspected(file_of(0))),
+  ])
+
+  expect not Totals.of(catalog.entries).is_complete()
+  expect map(catalog) == """
+    Rescue of "/mnt/old"
+    Files: 2 whole, 1 incomplete. Bytes: 5,040 recovered, 60 missing.
+    Not fully explored, so more may be missing: 2.
+    Not yet moved to rescued/: 1.
+    Links and special files, which aren't copied: 1.
+
+    not fully listed "box"
+
+    not examined "dark"
+      last trouble: Input/output error
+
+    link "link"
+      to "whole"
+
+    not moved "stuck"
+      length 0 = 0 recovered + 0 missing
+
+    incomplete "torn"
+      length 100 = 40 recovered + 60 missing
+      copy {destination.copy_path("torn")}
+      recovered 0..40
+      missing 40..50 (1 failure)
+      missing 50..100 (not read yet)
+      last trouble: no answer in time
+
+    """
+}
+
+test "absurd lengths still add up" {
+  var events: List<Event> = []
+  for id in 1..=200 {
+    events.extend([found(0, ["{id}"]), tried(id, :inspect, :inspected(file_of(1 << 56)))])
+  }
+
+  expect Totals.of(catalog_after(events).entries)
+    .headline()
+    .ends_with(" 14,411,518,807,585,587,200 missing.")
+}
+
+test "an attempt's line says when, what and how it went" {
+  catalog = catalog_after([found(0, ["a"])])
+  expect history_line(catalog, tried(1, reading(0, 9), :unreadable(:hung), round: 1))
+    == `1970-01-01T00:00:00.000Z round 2: read "a" 0..9: no answer in time (5 ms)`
+}
+
+expect quoted("São \"x\"\\\n\u{1b}") == `"São \"x\"\\\x0a\x1b"`
+expect quoted(system.decode_file_name(['S', 0xe3, 'o'])) == `"S\xe3o"`
