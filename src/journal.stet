@@ -37,7 +37,7 @@ pub fn read(destination: Path, seen: fn(Catalog, Event)) -> Catalog {
 
 pub type Journal { log: wal.BlockingLog, unsaved: List<Event> = [] }
 
-// A server should know that its log had to be created. For a first run, it isn't news.
+// At the first record of a new log, wal warns that it had to create one. That isn't news here.
 type Silence {}
 
 Silence is Log {
@@ -46,14 +46,22 @@ Silence is Log {
   fn is_enabled(self, _level: LogLevel) -> Bool { false }
 }
 
+fn open_log(destination: Path, edit catalog: Catalog) -> wal.BlockingLog {
+  folder = folder_in(destination)
+  wal.open_blocking(folder, log_name, record => replay(record, edit catalog, (_, _) => {}))
+}
+
 // Creates the journal if there's none, and returns it with the state that it holds.
 pub fn Journal.open(destination: Path) -> (Journal, Catalog) {
   var catalog = Catalog.new()
-  folder = folder_in(destination)
   log = if exists(destination) {
-    wal.open_blocking(folder, log_name, record => replay(record, edit catalog, (_, _) => {}))
+    open_log(destination, edit catalog)
   } else {
-    with Log = Silence {} { wal.open_blocking(folder, log_name, _ => false) }
+    with Log = Silence {} {
+      var created = open_log(destination, edit catalog)
+      created.append(bytes.encode(Batch { events: [] }))
+      created
+    }
   }
 
   (Journal { log }, catalog)

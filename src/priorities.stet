@@ -7,6 +7,8 @@ data Priority { line: Text, pattern: glob.Pattern }
 
 pub type Priorities { list: List<Priority> = [] }
 
+pub fn Priorities.empty() -> Priorities { Priorities {} }
+
 pub data BadPattern { line_number: Int, reason: Text }
 
 // The same name may be stored in capitals by Windows, or with its accents apart by a Mac.

@@ -19,9 +19,9 @@ pub fn each_request(handle: fn(Request) fails io.Error) {
 
 pub fn send(reply: Reply) { io.write_stdout(protocol.encode(reply)) }
 
-pub fn answer(source: Path, request: Request, reply: fn(Reply) fails io.Error) {
+pub fn answer(source: Path, destination: Path, request: Request, reply: fn(Reply) fails io.Error) {
   FileInfo.forget_causes()
-  last = carry_out(source, request, reply) catch e {
+  last = carry_out(source, destination, request, reply) catch e {
     match e {
       Trouble(trouble) => Reply.failed(trouble)
       io.Error(error) => Reply.failed(trouble_of(error.reason))
@@ -38,16 +38,25 @@ fn trouble_of(reason: system.FsError) -> Trouble {
 
 // The source is opened anew each time, so that a drive that's mounted again is found again. A
 // Folder follows no link, so nothing outside the source is ever read.
-fn carry_out(source: Path, request: Request, progress: fn(Reply) fails io.Error) -> Reply {
+fn carry_out(
+  source: Path,
+  destination: Path,
+  request: Request,
+  progress: fn(Reply) fails io.Error,
+) -> Reply {
   top = io.Folder.open_to_read(source)
   match request {
     :probe => {
+      if io.is_within(destination, source) or io.is_within(source, destination) {
+        fail Trouble.error("it overlaps the destination")
+      }
+
       // A drive that has gone often leaves an empty folder where it was mounted.
       if next_names(top, is_first: true).is_empty() { fail Trouble.error("it's empty") }
       :present(io.real_path(source))
     }
     :list(path) => {
-      list(if path.is_empty() { top } else { top.subfolder(path) }, progress)
+      if path.is_empty() { list(top, progress) } else { list(top.subfolder(path), progress) }
       :listed
     }
     :inspect(path) => :inspected(inspect(top, path))

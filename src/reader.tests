@@ -12,7 +12,7 @@ with Fs, Disk, FileInfo, FileControl = sample_disk()
 
 fn replies(request: Request, source: Path = "drive") -> List<Reply> {
   var all = List<Reply>()
-  answer(source, request, reply => all.push(reply))
+  answer(source, "to", request, reply => all.push(reply))
   all
 }
 

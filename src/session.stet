@@ -1,0 +1,151 @@
+// One run: asks the drive for what the plan wants next, and keeps what comes back.
+import system
+import ./catalog { File }
+import ./coverage { Span }
+import ./destination { Destination }
+import ./drive { Drive }
+import ./events { Attempt, EntryId, Event, Job, Outcome, Trouble }
+import ./journal { Journal }
+import ./plan { Plan }
+import ./protocol { Reply, Request }
+import ./report
+
+// Quick successes are saved together, since syncing each would leave the drive idle for most of
+// the time that it has left. A crash costs only those, and they're read again.
+const save_interval = 1s
+
+const progress_interval = 10s
+
+pub fn say(message: Str) { Log.line("rescue: {system.unquoted_line(message)}") }
+
+pub type Session {
+  pub readonly plan: Plan,
+  journal: Journal,
+  destination: Destination,
+  saved_at: MonotonicTime,
+  to_place: Set<EntryId> = Set(),
+}
+
+pub fn Session.new(
+  take plan: Plan,
+  take journal: Journal,
+  take destination: Destination,
+) -> Session {
+  Session { plan, journal, destination, saved_at: Clock.monotonic() }
+}
+
+fn Session.note(edit self, take event: Event) {
+  @plan.apply(event) catch _ { panic("a run's own events follow from its plan") }
+  id = catalog.subject(event)
+  if @plan.catalog.entries[id].is_ready_to_place() { @to_place.add(id) }
+  @journal.add(event)
+}
+
+// The journal may only speak of bytes that are already safe, and a file may only be placed once
+// the journal knows that it's whole.
+fn Session.save(edit self) {
+  @destination.sync()
+  @journal.save()
+  @place_ready_entries()
+  @saved_at = Clock.monotonic()
+}
+
+fn Session.place_ready_entries(edit self) {
+  if @to_place.is_empty() { return }
+
+  ids = @to_place.keys()
+  @to_place.clear()
+  for i, refusal in @destination.place(ids.map(id => @plan.catalog.entries[id])) {
+    if refusal is some(e) {
+      say("can't move {report.name_of(@plan.catalog.entries[ids[i]])} to the rescued tree: {e}")
+    } else {
+      @note(:placed(ids[i]))
+    }
+  }
+}
+
+pub fn Session.begin(edit self, source: Str) { @note(:started(source, Clock.now())) }
+
+// Saves all that's left, including where the last files were placed.
+pub fn Session.finish(edit self) {
+  @save()
+  @journal.save()
+}
+
+// Works until nothing is left to try.
+pub fn Session.work(edit self, edit drive: Drive, tries: Int) {
+  var round = 0, reported_at = Clock.monotonic()
+  while @plan.next(tries) is some(job) {
+    if job.round > round {
+      round = job.round
+      say("round {round + 1} of {tries}: going back to what failed")
+    }
+
+    at = Clock.now()
+    began = Clock.monotonic()
+    outcome = @attempt(edit drive, job)
+    now = Clock.monotonic()
+    @record(Attempt { job, at, took: now - began, outcome })
+    if outcome.trouble() is not none or now - @saved_at >= save_interval { @save() }
+
+    if now - reported_at >= progress_interval {
+      say(report.Totals.of(@plan.catalog.entries).headline())
+      reported_at = now
+    }
+  }
+}
+
+fn Session.record(edit self, attempt: Attempt) {
+  job = attempt.job
+  skip = if attempt.outcome is :unreadable(_) { @plan.skip_after(job) } else { none }
+  @note(:tried(attempt))
+  if skip is some(span) { @note(:skipped(job.entry, span)) }
+  if attempt.outcome.trouble() is some(trouble) {
+    say("couldn't {report.job_words(@plan.catalog, job)}: {trouble.words()}")
+  }
+}
+
+fn Session.file_of(self, job: Job) -> read File {
+  @plan.catalog.entries[job.entry].file() else panic("only files are read")
+}
+
+fn Session.request_for(self, job: Job) -> Request {
+  path = @plan.catalog.entries[job.entry].path
+  match job.task {
+    :inspect => :inspect(path)
+    :list => :list(path)
+    :read(span) => :read(path, @file_of(job).version, span)
+  }
+}
+
+fn Session.attempt(edit self, edit drive: Drive, job: Job) -> Outcome {
+  drive.send(@request_for(job))
+  var is_open = false
+  loop {
+    reply = drive.next_reply(() => true)
+    match (job.task, reply) {
+      (:inspect, :inspected(finding)) => return :inspected(finding)
+      (:list, :names(names)) => @note(:found(job.entry, names))
+      (:list, :listed) => return :listed
+      (:read(_), :opened) => is_open = true
+      (:read(span), :bytes(bytes)) => return @keep(job, span, bytes)
+      (_, :failed(trouble)) if is_open and trouble is not :changed => return :unreadable(trouble)
+      (_, :failed(trouble)) => return :unreachable(trouble)
+      else => panic("the reader answers what it was asked")
+    }
+  }
+}
+
+fn Session.keep(edit self, job: Job, span: Span, bytes: [u8]) -> Outcome {
+  @destination.write(@plan.catalog.entries[job.entry].path, @file_of(job), span, bytes) catch e {
+    // One file's length, which may be nonsense, mustn't stop the others.
+    if e.reason is :too_large {
+      return :unreachable(:error("it's too large for the destination"))
+    }
+
+    if e.reason is :full { @save() }
+    fail e
+  }
+
+  :copied
+}
