@@ -9,7 +9,7 @@ import ./plan { Plan }
 import ./priorities { Priorities }
 import ./reader
 import ./report { Totals, quoted }
-import ./session { Session, say }
+import ./session { AlteredCopy, Session, say }
 
 // Salvages a folder from a failing drive, taking the easy and important data first.
 type Command =
@@ -21,6 +21,7 @@ data Options {
   priorities: cli.File?,   // a file of patterns, one on each line, the most important first
   timeout: Timeout = 10s,  // how long to wait for one read
   tries: Tries = 4,        // how often to try each byte, counting earlier runs
+  moved: Bool,             // go on although the source is now mounted somewhere else
 }
 
 type Timeout = Duration where it > 0s, "has to be more than 0s"
@@ -59,14 +60,30 @@ fn prepare_destination(to: Path) {
   }
 }
 
-fn open_session(to: Path, source: Str, take priorities: Priorities) -> Session {
+fn open_session(
+  to: Path,
+  source: Str,
+  take priorities: Priorities,
+  may_have_moved: Bool,
+) -> Session {
   prepare_destination(to)
   (journal, catalog) = Journal.open(to) catch error.Error { cause: :busy, .. } {
     fail Refusal { message: "another rescue is using that destination" }
   }
 
+  if catalog.source is some(earlier) and earlier != source and not may_have_moved {
+    fail Refusal {
+      message: "that's a rescue of {quoted(earlier)}. If this is the same folder, add --moved",
+    }
+  }
+
   var session = Session.new(Plan.new(catalog, priorities), journal, Destination.open(to))
-  session.begin(source)
+  session.begin(source) catch AlteredCopy(altered) {
+    fail Refusal {
+      message: "{quoted(altered.path)} has been altered. Move it away to have its file read again",
+    }
+  }
+
   session
 }
 
@@ -82,7 +99,7 @@ fn rescue(source: Path, to: Path, options: Options) -> Ending {
     fail Refusal { message: "can't rescue {quoted("{source}")}: {absent.trouble.words()}" }
   }
 
-  var session = open_session(to, real_source, priorities)
+  var session = open_session(to, real_source, priorities, may_have_moved: options.moved)
   session.work(edit drive, options.tries)
   session.finish()
   conclude(session.plan, to)

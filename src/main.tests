@@ -1,5 +1,8 @@
 // These tests run the real main on a simulated machine.
-import server/scenarios { CommandResult, read_file, read_file_bytes, run_command, write_file }
+import sim
+import tasks
+import server/scenarios { CommandResult, power_loss, read_file, read_file_bytes, remove_file }
+import server/scenarios { run_command, start_command, wait, write_file }
 import ./machine { block, on_machine, pattern, run_rescue }
 
 const map_size = 100_000
@@ -94,5 +97,134 @@ test "a mistaken command is refused before anything is written" with scenarios {
     expect not scenarios.main_host().edit_disk(disk => {
       disk.is_folder("to") or disk.is_folder("drive/atas/new") or disk.is_folder("mine/journal")
     })
+  })
+}
+
+// Leaves mapa.png with one block missing, on a drive that has since become healthy.
+fn rescue_all_but_a_block() {
+  write_file("faults", "fail read mapa.png 70000")
+  expect run_rescue("--tries 3").exit_code == 1
+  write_file("faults", "")
+}
+
+test "a read that was hanging when the power went is remembered" with scenarios {
+  with_drive(() => {
+    write_file("faults", "hang read mapa.png 0")
+    _ = start_command("run drive --to to")
+    wait(5s)
+    power_loss()
+
+    result = run_rescue("--tries 1")
+    expect result.stderr
+      == "rescue: couldn't read \"mapa.png\" 0..100000: the run ended while waiting for it\n"
+    expect result.stdout.starts_with("Files: 2 whole, 1 incomplete.")
+  })
+}
+
+test "a copy that was removed is read again, and one that was edited is left alone" with scenarios {
+  with_drive(() => {
+    rescue_all_but_a_block()
+    copy_path = "to/{destination.copy_path("mapa.png")}"
+    write_file(copy_path, "mended by hand")
+    expect refusal("drive --to to").contains("has been altered")
+    expect read_file(copy_path) == "mended by hand"
+
+    remove_file(copy_path)
+    expect run_rescue().exit_code == 0
+    expect_all_rescued()
+  })
+}
+
+test "a copy never mixes two versions of a file" with scenarios {
+  with_drive(() => {
+    rescue_all_but_a_block()
+    before = copy_of("mapa.png")
+    write_file("drive/mapa.png", List.filled(map_size, u8(7)))
+    expect run_rescue().stderr.contains("it has changed since it was first seen")
+    expect copy_of("mapa.png") == before
+  })
+}
+
+test "another source is refused, unless it's the same one moved" with scenarios {
+  with_drive(() => {
+    rescue_all_but_a_block()
+    scenarios.main_host().run_function(() => io.rename("drive", "again"))
+    expect refusal("again --to to").contains("that's a rescue of \"/here/drive\"")
+    expect run_command("run again --to to --moved").exit_code == 0
+    expect_all_rescued()
+  })
+}
+
+test "of several runs at once, one does the work" with scenarios {
+  with_drive(() => {
+    write_file("faults", "hang list atas")
+    results = tasks.map_index(3, _ => run_rescue())
+    expect results.count(result => result.exit_code == 1) == 1
+    expect results.count(result => result.stderr.contains("another rescue is using")) == 2
+
+    write_file("faults", "")
+    expect run_rescue("--tries 5").exit_code == 0
+    expect_all_rescued()
+  })
+}
+
+// Whatever the journal calls recovered is really there, and the tree holds only whole files.
+fn expect_honest_journal() {
+  whole = read_file_bytes("to/rescued/mapa.png")
+  expect whole is none or whole == pattern(map_size)
+  expect read_file("to/rescued/atas/junho.txt") is none | "ata de junho"
+
+  catalog = scenarios.main_host().run_function(() => {
+    journal.read("to", (_, _) => {}) catch error.Error { cause: :missing, .. } { return none }
+  }) else return
+
+  entry = catalog.entries.first_where(each => each.path == "mapa.png") else return
+  expect whole is not none or not entry.is_placed
+  for stretch in (entry.file() else return).coverage.stretches {
+    if stretch.status is not :recovered { continue }
+    (start, end) = (stretch.span.start, stretch.span.end)
+    expect (whole else copy_of("mapa.png")) is some(kept)
+      and kept[start..end] == pattern(map_size)[start..end]
+  }
+}
+
+test "whatever fails in a first run, the journal is honest and a second finishes" with scenarios {
+  with_drive(() => {
+    _ = simulate(() => run_rescue())
+    power_loss()
+    expect_honest_journal()
+
+    expect run_rescue("--tries 9").exit_code == 0
+    power_loss()
+    expect_all_rescued()
+  })
+}
+
+test "whatever fails in a later run, no recovered byte is lost" with scenarios {
+  with_drive(() => {
+    rescue_all_but_a_block()
+    write_file("faults", "fail read mapa.png 0\nfail open atas/junho.txt")
+    _ = simulate(() => run_rescue())
+    if each(true, false) {
+      power_loss()
+      expect_honest_journal()
+    }
+
+    expect run_rescue("--tries 9").exit_code == 0
+    power_loss()
+    expect_all_rescued()
+  })
+}
+
+test "whatever fails while a lost copy is replaced, its zeros never pass for data" with scenarios {
+  with_drive(() => {
+    rescue_all_but_a_block()
+    remove_file("to/{destination.copy_path("mapa.png")}")
+    write_file("faults", "fail read mapa.png 0")
+    _ = simulate(() => run_rescue("--tries 2"))
+
+    write_file("faults", "")
+    expect run_rescue("--tries 9").exit_code == 0
+    expect_all_rescued()
   })
 }

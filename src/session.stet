@@ -64,7 +64,45 @@ fn Session.place_ready_entries(edit self) {
   }
 }
 
-pub fn Session.begin(edit self, source: Str) { @note(:started(source, Clock.now())) }
+// A copy that someone has edited can't be built on, and may hold their work.
+pub data AlteredCopy { path: Text }
+
+// Settles whatever the last run left unfinished, and whatever has been done to its copies since.
+pub fn Session.begin(edit self, source: Str) {
+  if @plan.catalog.stalled is some((job, at)) {
+    outcome: Outcome = match job.task {
+      :read(_) => :unreadable(:interrupted)
+      :inspect | :list => :unreachable(:interrupted)
+    }
+
+    @record(Attempt { job, at, took: 0s, outcome })
+  }
+
+  @note(:started(source, Clock.now()))
+  for id in 0..@plan.catalog.entries.size {
+    @check_copy(id)
+    if @plan.catalog.entries[id].is_ready_to_place() { @to_place.add(id) }
+  }
+
+  // A lost copy has to be on record before a new one takes its name, or after a crash the new
+  // one's zeros would pass for the old one's bytes.
+  @save()
+}
+
+fn Session.check_copy(edit self, id: EntryId) {
+  entry = @plan.catalog.entries[id]
+  file = entry.file() else return
+  if entry.is_placed or not file.coverage.has_any_recovered() { return }
+
+  match @destination.check_copy(entry.path, file) {
+    :intact => {}
+    :resized => fail AlteredCopy { path: destination.copy_path(entry.path) }
+    :lost => {
+      say("the copy of {report.name_of(entry)} is gone, so it will be read again")
+      @note(:lost_copy(id))
+    }
+  }
+}
 
 // Saves all that's left, including where the last files were placed.
 pub fn Session.finish(edit self) {
@@ -83,10 +121,11 @@ pub fn Session.work(edit self, edit drive: Drive, tries: Int) {
 
     at = Clock.now()
     began = Clock.monotonic()
-    outcome = @attempt(edit drive, job)
+    outcome = @attempt(edit drive, job, at)
     now = Clock.monotonic()
+    was_troubled = outcome.trouble() is not none or @plan.catalog.stalled is not none
     @record(Attempt { job, at, took: now - began, outcome })
-    if outcome.trouble() is not none or now - @saved_at >= save_interval { @save() }
+    if was_troubled or now - @saved_at >= save_interval { @save() }
 
     if now - reported_at >= progress_interval {
       say(report.Totals.of(@plan.catalog.entries).headline())
@@ -118,11 +157,15 @@ fn Session.request_for(self, job: Job) -> Request {
   }
 }
 
-fn Session.attempt(edit self, edit drive: Drive, job: Job) -> Outcome {
+fn Session.attempt(edit self, edit drive: Drive, job: Job, at: Moment) -> Outcome {
   drive.send(@request_for(job))
   var is_open = false
   loop {
-    reply = drive.next_reply(() => true)
+    reply = drive.next_reply(() => {
+      @note_stall(job, at)
+      true
+    })
+
     match (job.task, reply) {
       (:inspect, :inspected(finding)) => return :inspected(finding)
       (:list, :names(names)) => @note(:found(job.entry, names))
@@ -134,6 +177,14 @@ fn Session.attempt(edit self, edit drive: Drive, job: Job) -> Outcome {
       else => panic("the reader answers what it was asked")
     }
   }
+}
+
+// A read that stalls may freeze the machine, or make the user pull the plug. This keeps the next
+// run from walking straight back into it.
+fn Session.note_stall(edit self, job: Job, at: Moment) {
+  if @plan.catalog.stalled is not none { return }
+  @note(:stalled(job, at))
+  @save()
 }
 
 fn Session.keep(edit self, job: Job, span: Span, bytes: [u8]) -> Outcome {
