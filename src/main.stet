@@ -4,12 +4,13 @@ import error
 import io
 import ./destination { Destination }
 import ./drive { Drive }
+import ./interrupt { Interrupt }
 import ./journal { Journal }
 import ./plan { Plan }
 import ./priorities { Priorities }
 import ./reader
 import ./report { Totals, quoted }
-import ./session { AlteredCopy, Session, say }
+import ./session { AlteredCopy, Halt, Session, say }
 
 // Salvages a folder from a failing drive, taking the easy and important data first.
 type Command =
@@ -87,7 +88,7 @@ fn open_session(
   session
 }
 
-fn rescue(source: Path, to: Path, options: Options) -> Ending {
+fn rescue(source: Path, to: Path, options: Options, edit interrupt: Interrupt) -> Ending {
   priorities = if options.priorities is some(file) {
     read_priorities(file.path())
   } else {
@@ -95,32 +96,44 @@ fn rescue(source: Path, to: Path, options: Options) -> Ending {
   }
 
   var drive = Drive.new(source, to, options.timeout)
-  real_source = drive.probe(() => true) catch drive.Absent(absent) {
+  real_source = drive.probe(() => not interrupt.has_come()) catch drive.Absent(absent) {
     fail Refusal { message: "can't rescue {quoted("{source}")}: {absent.trouble.words()}" }
   }
 
   var session = open_session(to, real_source, priorities, may_have_moved: options.moved)
-  session.work(edit drive, options.tries)
+  halt = session.work(edit drive, options.tries, edit interrupt)
   session.finish()
-  conclude(session.plan, to)
+  conclude(session.plan, to, halt, options.tries)
 }
 
-fn conclude(plan: Plan, to: Path) -> Ending {
+fn conclude(plan: Plan, to: Path, halt: Halt, tries: Int) -> Ending {
   io.save("{to}/missing.txt", report.map(plan.catalog))
-  for line in plan.priorities.unmatched(plan.catalog.entries.map(entry => entry.path[..])) {
-    say("nothing that was found matches the priority {quoted(line)}")
-  }
-
   totals = Totals.of(plan.catalog.entries)
   Console.print(totals.summary().trim_end())
-  if totals.is_complete() { return :complete }
+  if not totals.is_complete() {
+    Console.print("What's missing is listed in {quoted("{to}/{map_name}")}.")
+  }
 
-  Console.print("What's missing is listed in {quoted("{to}/{map_name}")}.")
-  :incomplete
+  match halt {
+    :interrupted => say("interrupted. Run the same command to go on")
+    :drive_gone(trouble) =>
+      say("the source has gone ({trouble.words()}). Reconnect it, and run the same command")
+    :nothing_left => {
+      for line in plan.priorities.unmatched(plan.catalog.entries.map(entry => entry.path[..])) {
+        say("nothing that was found matches the priority {quoted(line)}")
+      }
+
+      if totals.is_complete() { return :complete }
+      Console.print("To try again, run it with more than --tries {tries}.")
+      return :incomplete
+    }
+  }
+
+  :stopped
 }
 
-fn run(source: Path, to: Path, options: Options) -> Ending {
-  rescue(source, to, options) catch e {
+fn run(source: Path, to: Path, options: Options, edit interrupt: Interrupt) -> Ending {
+  rescue(source, to, options, edit interrupt) catch e {
     say(match e {
       Refusal(refusal) => refusal.message
       drive.NoReader(failure) => "can't start a reader process: {failure.reason}"
@@ -142,7 +155,9 @@ fn serve(source: Path, to: Path) -> u8 {
 
 fn main() -> u8 {
   match cli.read<Command>("rescue") catch e { return cli.report(e) } {
-    :run(source, options) => run(source.path(), options.to.path(), options).exit_code
+    :run(source, options) => interrupt.watch((edit asked) => {
+      run(source.path(), options.to.path(), options, edit asked).exit_code
+    })
     :reader(source, to) => serve(source.path(), to.path())
   }
 }

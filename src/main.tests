@@ -1,8 +1,7 @@
 // These tests run the real main on a simulated machine.
-import sim
 import tasks
 import server/scenarios { CommandResult, power_loss, read_file, read_file_bytes, remove_file }
-import server/scenarios { run_command, start_command, wait, write_file }
+import server/scenarios { run_command, set_disk_fault, start_command, wait, write_file }
 import ./machine { block, on_machine, pattern, run_rescue }
 
 const map_size = 100_000
@@ -18,6 +17,10 @@ fn with_drive(scene: fn()) {
 }
 
 fn copy_of(path: Str) -> List<u8>? { read_file_bytes("to/{destination.copy_path(path)}") }
+
+fn move(from: Path, to: Path) {
+  scenarios.main_host().run_function(() => io.rename(from, to))
+}
 
 fn expect_all_rescued() {
   expect read_file("to/rescued/atas/junho.txt") == "ata de junho"
@@ -148,7 +151,7 @@ test "a copy never mixes two versions of a file" with scenarios {
 test "another source is refused, unless it's the same one moved" with scenarios {
   with_drive(() => {
     rescue_all_but_a_block()
-    scenarios.main_host().run_function(() => io.rename("drive", "again"))
+    move("drive", "again")
     expect refusal("again --to to").contains("that's a rescue of \"/here/drive\"")
     expect run_command("run again --to to --moved").exit_code == 0
     expect_all_rescued()
@@ -225,6 +228,67 @@ test "whatever fails while a lost copy is replaced, its zeros never pass for dat
 
     write_file("faults", "")
     expect run_rescue("--tries 9").exit_code == 0
+    expect_all_rescued()
+  })
+}
+
+test "Ctrl-C during a hang saves the work and writes the map at once" with scenarios {
+  with_drive(() => {
+    write_file("faults", "hang read mapa.png 0")
+    process = start_command("run drive --to to --timeout 1h")
+    wait(5s)
+    process.signal(:int)
+    expect process.wait_for_exit(1s) == 130
+    expect read_file("to/missing.txt") is some(map)
+      and map.contains("missing 0..100000 (1 failure)")
+
+    write_file("faults", "")
+    expect run_rescue().exit_code == 0
+    expect_all_rescued()
+  })
+}
+
+test "a drive that goes away or freezes stops the run, with its tries unspent" with scenarios {
+  with_drive(() => {
+    write_file("faults", "hang read mapa.png 0")
+    process = start_command("run drive --to to")
+    wait(5s)
+    is_unplugged = each(true, false)
+    if is_unplugged { move("drive", "away") } else { set_disk_fault(:stalled("drive")) }
+    expect process.wait_for_exit(2m) == 3 and process.stderr().contains("the source has gone")
+    expect process.stderr().count("couldn't") == 1
+
+    if is_unplugged { move("away", "drive") } else { set_disk_fault(:ok) }
+    write_file("faults", "")
+    expect run_rescue("--tries 2").exit_code == 0
+    expect_all_rescued()
+  })
+}
+
+test "a source that hangs from the start doesn't hang the command" with scenarios {
+  with_drive(() => {
+    set_disk_fault(:stalled("drive"))
+    expect refusal("drive --to to").contains("no answer in time")
+  })
+}
+
+test "a file that's too large for the destination doesn't stop the others" with scenarios {
+  with_drive(() => {
+    scenarios.main_host().edit_disk(disk => disk.max_file_size = map_size - 1)
+    result = run_rescue()
+    expect result.exit_code == 1 and result.stderr.contains("too large for the destination")
+    expect read_file("to/rescued/atas/junho.txt") == "ata de junho"
+  })
+}
+
+test "a full destination stops the run, and isn't blamed on the drive" with scenarios {
+  with_drive(() => {
+    scenarios.main_host().edit_disk(disk => disk.free_bytes = map_size)
+    result = run_rescue()
+    expect result.exit_code == 3 and result.stderr.contains("the destination failed")
+
+    scenarios.main_host().edit_disk(disk => disk.free_bytes = 100 * map_size)
+    expect run_rescue("--tries 1").exit_code == 0
     expect_all_rescued()
   })
 }

@@ -5,6 +5,7 @@ import ./coverage { Span }
 import ./destination { Destination }
 import ./drive { Drive }
 import ./events { Attempt, EntryId, Event, Job, Outcome, Trouble }
+import ./interrupt { Interrupt }
 import ./journal { Journal }
 import ./plan { Plan }
 import ./protocol { Reply, Request }
@@ -110,10 +111,12 @@ pub fn Session.finish(edit self) {
   @journal.save()
 }
 
-// Works until nothing is left to try.
-pub fn Session.work(edit self, edit drive: Drive, tries: Int) {
+pub type Halt = nothing_left | interrupted | drive_gone(Trouble)
+
+pub fn Session.work(edit self, edit drive: Drive, tries: Int, edit interrupt: Interrupt) -> Halt {
   var round = 0, reported_at = Clock.monotonic()
   while @plan.next(tries) is some(job) {
+    if interrupt.has_come() { return :interrupted }
     if job.round > round {
       round = job.round
       say("round {round + 1} of {tries}: going back to what failed")
@@ -121,7 +124,7 @@ pub fn Session.work(edit self, edit drive: Drive, tries: Int) {
 
     at = Clock.now()
     began = Clock.monotonic()
-    outcome = @attempt(edit drive, job, at)
+    outcome = @attempt(edit drive, job, at, edit interrupt)
     now = Clock.monotonic()
     was_troubled = outcome.trouble() is not none or @plan.catalog.stalled is not none
     @record(Attempt { job, at, took: now - began, outcome })
@@ -131,7 +134,20 @@ pub fn Session.work(edit self, edit drive: Drive, tries: Int) {
       say(report.Totals.of(@plan.catalog.entries).headline())
       reported_at = now
     }
+
+    // Without this, a drive that has been unplugged would use up every byte's tries in moments.
+    if outcome.trouble() is not none {
+      _ = drive.probe(() => not interrupt.has_come()) catch drive.Absent(absent) {
+        return if absent.trouble is :interrupted {
+          :interrupted
+        } else {
+          :drive_gone(absent.trouble)
+        }
+      }
+    }
   }
+
+  :nothing_left
 }
 
 fn Session.record(edit self, attempt: Attempt) {
@@ -157,13 +173,19 @@ fn Session.request_for(self, job: Job) -> Request {
   }
 }
 
-fn Session.attempt(edit self, edit drive: Drive, job: Job, at: Moment) -> Outcome {
+fn Session.attempt(
+  edit self,
+  edit drive: Drive,
+  job: Job,
+  at: Moment,
+  edit interrupt: Interrupt,
+) -> Outcome {
   drive.send(@request_for(job))
   var is_open = false
   loop {
     reply = drive.next_reply(() => {
       @note_stall(job, at)
-      true
+      not interrupt.has_come()
     })
 
     match (job.task, reply) {
