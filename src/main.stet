@@ -15,6 +15,8 @@ import ./session { AlteredCopy, Halt, Session, say }
 // Salvages a folder from a failing drive, taking the easy and important data first.
 type Command =
   | run(source: cli.File, Options)                   // start a rescue, or go on with one
+  | map(destination: cli.File)                       // print what's recovered and missing so far
+  | history(destination: cli.File)                   // print every attempt, from every run
   | reader(source: cli.File, destination: cli.File)  // (the child process that run starts)
 
 data Options {
@@ -145,6 +147,32 @@ fn run(source: Path, to: Path, options: Options, edit interrupt: Interrupt) -> E
   }
 }
 
+fn print_map(to: Path) {
+  Console.print(report.map(journal.read(to, (_, _) => {})).trim_end())
+}
+
+fn print_history(to: Path) {
+  _ = journal.read(to, (catalog, event) => {
+    if report.history_line(catalog, event) is some(line) { Console.print(line) }
+  })
+}
+
+fn show(to: Path, print: fn(Path) fails error.Error) -> u8 {
+  print(to) catch e {
+    say(
+      if e.cause is :missing {
+        "there's no rescue in {quoted("{to}")}"
+      } else {
+        "can't read the journal: {e.detail()}"
+      }
+    )
+
+    return Ending.refused.exit_code
+  }
+
+  0
+}
+
 fn serve(source: Path, to: Path) -> u8 {
   reader.each_request(request => reader.answer(source, to, request, reader.send)) catch _ {
     return Ending.stopped.exit_code  // The rescue has gone, so there's nobody to tell.
@@ -158,6 +186,8 @@ fn main() -> u8 {
     :run(source, options) => interrupt.watch((edit asked) => {
       run(source.path(), options.to.path(), options, edit asked).exit_code
     })
+    :map(to) => show(to.path(), print_map)
+    :history(to) => show(to.path(), print_history)
     :reader(source, to) => serve(source.path(), to.path())
   }
 }

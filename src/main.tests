@@ -292,3 +292,47 @@ test "a full destination stops the run, and isn't blamed on the drive" with scen
     expect_all_rescued()
   })
 }
+
+test "the history has every run's attempts, in the order of the priorities" with scenarios {
+  with_drive(() => {
+    write_file("wishes", "*.PNG\nfotos")
+    write_file("faults", "fail read mapa.png 70000")
+    expect run_rescue("--priorities wishes --tries 1").stderr.contains("the priority \"fotos\"")
+    _ = run_rescue("--tries 2")
+
+    // This leaves out when each began, and how long it took.
+    lines = run_command("history to").stdout
+      .lines()
+      .map(line => { Text((line.cut(' ').1 else "").cut_text(" (").0) })
+    expect lines.join("\n") == """
+      start a run on "/here/drive"
+      round 1: list ".": ok
+      round 1: examine "mapa.png": ok
+      round 1: read "mapa.png" 0..100000: Input/output error
+      round 1: examine "atas": ok
+      round 1: list "atas": ok
+      round 1: examine "vazio": ok
+      round 1: examine "atas/junho.txt": ok
+      round 1: read "atas/junho.txt" 0..12: ok
+      start a run on "/here/drive"
+      round 2: read "mapa.png" 0..65536: ok
+      round 2: read "mapa.png" 65536..100000: Input/output error
+      """
+  })
+}
+
+test "the map can be seen during a run, and afterward without the drive" with scenarios {
+  with_drive(() => {
+    expect run_command("map to")
+      == CommandResult { exit_code: 2, stderr: "rescue: there's no rescue in \"to\"\n" }
+
+    write_file("faults", "hang read mapa.png 0")
+    process = start_command("run drive --to to")
+    wait(5s)
+    expect run_command("map to").stdout.contains("missing 0..100000 (not read yet)")
+
+    expect process.wait_for_exit(1m) == 1
+    move("drive", "away")
+    expect read_file("to/missing.txt") == run_command("map to").stdout
+  })
+}
