@@ -1,0 +1,19 @@
+#!/bin/sh
+# Rescues a large file, a folder of very many small ones and a very deep one.
+set -eu
+
+mkdir -p drive/many
+head -c 300000000 /dev/urandom > drive/large
+seq 30000 | (cd drive/many && split -l 1 -a 5)
+deep=drive/$(printf 'd/%.0s' $(seq 300))
+mkdir -p "$deep"
+echo bottom > "$deep/file"
+
+"$PROGRAM" run drive --to to > out
+grep -qF 'Files: 30,002 whole, 0 incomplete.' out
+diff -r drive to/rescued
+
+# A second run has nothing to do.
+"$PROGRAM" run drive --to to > again
+diff out again
+"$PROGRAM" history to | tail -n 1 | grep -q 'start a run'
