@@ -50,7 +50,10 @@ pub fn Destination.write(edit self, path: Str, file: File, span: Span, bytes: [u
   }
 
   @unsynced.add(name)
-  target.write_at(span.start, bytes)
+
+  // Zeros that are already there aren't written, or a sparse file could fill the disk.
+  is_there = bytes.all(byte => byte == 0) and target.read_exact(span.start, bytes.size) == bytes
+  if not is_there { target.write_at(span.start, bytes) }
   keep_time(target, file.version)
   target.close()
 }

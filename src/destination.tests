@@ -34,6 +34,17 @@ test "a copy has its full length from the start, with zeros for what's missing" 
   expect to.top.list_names(tree).is_empty()
 }
 
+test "zeros take no room, unless they have to replace what a crash left" {
+  var to = new_destination(), file = new_file(100_000)
+  to.recover("a", edit file, 0, "a")
+  to.top.open_to_write(copy_path("a")).write_at(1, "?")
+  to.recover("a", edit file, 1, "\0")
+
+  Fs.free_bytes = 0
+  to.recover("a", edit file, 2, "\0".repeat(99_998))
+  expect to.top.read_text(copy_path("a")) == "a" + "\0".repeat(99_999)
+}
+
 test "what's placed outlasts a power cut, with its time and permissions" {
   var to = new_destination()
   folder = Entry { path: "x/empty", content: :folder(true) }
