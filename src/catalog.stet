@@ -25,6 +25,20 @@ pub fn Entry.file(self) -> read File? {
   file
 }
 
+pub spec fn Entry.has_recovered(self, at: Int) -> Bool {
+  @content is :file(file) and file.coverage.has_recovered(at)
+}
+
+spec fn Entry.is_rightly_placed(self) -> Bool {
+  if @is_placed and @content is :file(file) {
+    every at in 0..file.coverage.length { file.coverage.has_recovered(at) }
+  }
+}
+
+spec fn is_good_read_of(attempt: Attempt, at: Int) -> Bool {
+  attempt.outcome is :copied and attempt.job.task is :read(span) and span.has(at)
+}
+
 // Whether it belongs in the rescued tree, and isn't there yet.
 pub fn Entry.is_ready_to_place(self) -> Bool {
   not @is_placed and match @content {
@@ -91,6 +105,9 @@ pub type Catalog {
   pub readonly stalled: (Job, Moment)? = none,  // a job whose outcome hasn't been recorded
   paths: Set<Text> = Set(),
 }
+  // A file that's in the rescued tree has every one of its bytes.
+  claim every entry in @entries { entry.is_rightly_placed() }
+  claim every entry in @entries { if entry.is_placed { entry.content is not :unknown(_) } }
 
 pub fn Catalog.new() -> Catalog {
   Catalog { entries: [Entry { path: "", content: :folder(is_listed: false), is_placed: true }] }
@@ -107,6 +124,30 @@ pub fn subject(event: Event) -> EntryId {
 }
 
 pub fn Catalog.apply(edit self, event: Event) {
+  claim @entries.size >= old @entries.size
+  claim every id in 0..old @entries.size {
+    if id != subject(event) { identical(@entries[id], (old @entries)[id]) }
+  }
+  claim every id in (old @entries.size)..@entries.size { @entries[id].content is :unknown(_) }
+
+  // No event takes back a recovered byte, unless its copy has been removed from the destination.
+  claim every id in 0..old @entries.size {
+    every at: Int {
+      if (old @entries)[id].has_recovered(at) and event != :lost_copy(id) {
+        @entries[id].has_recovered(at)
+      }
+    }
+  }
+
+  // Nothing but a good read of a byte makes it count as recovered.
+  claim every id in 0..old @entries.size {
+    every at: Int {
+      if @entries[id].has_recovered(at) and not (old @entries)[id].has_recovered(at) {
+        event is :tried(attempt) and attempt.job.entry == id and is_good_read_of(attempt, at)
+      }
+    }
+  }
+
   id = subject(event)
   if id >= @entries.size { fail Impossible {} }
   match event {
