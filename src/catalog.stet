@@ -107,7 +107,9 @@ pub type Catalog {
 }
   // A file that's in the rescued tree has every one of its bytes.
   claim every entry in @entries { entry.is_rightly_placed() }
-  claim every entry in @entries { if entry.is_placed { entry.content is not :unknown(_) } }
+  claim every entry in @entries {
+    if entry.is_placed { entry.content is not :unknown(_) }
+  }
 
 pub fn Catalog.new() -> Catalog {
   Catalog { entries: [Entry { path: "", content: :folder(is_listed: false), is_placed: true }] }
@@ -124,10 +126,12 @@ pub fn subject(event: Event) -> EntryId {
 }
 
 pub fn Catalog.apply(edit self, event: Event) {
+  claim if fails { identical(@entries, old @entries) }
   claim @entries.size >= old @entries.size
   claim every id in 0..old @entries.size {
     if id != subject(event) { identical(@entries[id], (old @entries)[id]) }
   }
+
   claim every id in (old @entries.size)..@entries.size { @entries[id].content is :unknown(_) }
 
   // No event takes back a recovered byte, unless its copy has been removed from the destination.

@@ -18,6 +18,33 @@ table piece_size(failures: Size) -> Size {
 // The next thing to do for one entry.
 pub data Step { task: Task, round: Size, is_skipped: Bool = false }
 
+spec fn is_untried(stretch: Stretch) -> Bool {
+  stretch.status is :missing(gap) and gap.failures == 0
+}
+
+// It can be reached as far as anyone knows, and all or part of it has never been tried.
+spec fn awaits_first_try(entry: Entry) -> Bool {
+  entry.held_until == 0 and match entry.content {
+    :unknown(_) => true
+    :folder(is_listed) => not is_listed
+    :file(file) => any stretch in file.coverage.stretches { is_untried(stretch) }
+    :link(_) | :special => false
+  }
+}
+
+// If the task is a read, it stays inside one stretch that's missing, and that has never failed if
+// it's `only_untried`.
+spec fn reads_a_gap(task: Task, entry: Entry, only_untried: Bool) -> Bool {
+  if task is :read(span) {
+    entry.content is :file(file) and any stretch in file.coverage.stretches {
+      stretch.span.start <= span.start
+        and span.end <= stretch.span.end
+        and stretch.status is :missing(_)
+        and (is_untried(stretch) or not only_untried)
+    }
+  }
+}
+
 // The first of the missing stretches that have been tried least.
 fn easiest_gap(coverage: Coverage) -> (Span, Gap)? {
   var easiest: (Span, Gap)? = none
@@ -33,6 +60,9 @@ fn easiest_gap(coverage: Coverage) -> (Span, Gap)? {
 fn is_easier(a: Gap, b: Gap) -> Bool { (a.failures, a.is_skipped) < (b.failures, b.is_skipped) }
 
 fn next_step(entry: Entry) -> Step? {
+  claim awaits_first_try(entry) == (result is some(step) and step.round == 0)
+  claim if result is some(step) { reads_a_gap(step.task, entry, only_untried: step.round == 0) }
+
   match entry.content {
     :unknown(_) => Step { task: :inspect, round: entry.held_until }
     :folder(false) => Step { task: :list, round: entry.held_until }
@@ -46,13 +76,21 @@ fn next_step(entry: Entry) -> Step? {
   }
 }
 
+spec fn is_fair_turn(turn: Turn?, entry: Entry) -> Bool {
+  awaits_first_try(entry) == (turn is some(given) and given.round == 0)
+}
+
 fn turn_of(entry: Entry, priorities: Priorities) -> Turn? {
+  claim is_fair_turn(result, entry)
+
   step = try next_step(entry)
   rank = priorities.rank(entry.path, may_be_folder: entry.content is :unknown(true) | :folder(_))
   Turn { round: step.round, is_skipped: step.is_skipped, rank }
 }
 
 pub type Plan { pub readonly catalog: Catalog, pub readonly priorities: Priorities, queue: Queue }
+  claim @queue.turns.size == @catalog.entries.size
+  claim every id in 0..@queue.turns.size { is_fair_turn(@queue.turns[id], @catalog.entries[id]) }
 
 pub fn Plan.new(take catalog: Catalog, take priorities: Priorities) -> Plan {
   var queue = Queue.new()
@@ -62,16 +100,30 @@ pub fn Plan.new(take catalog: Catalog, take priorities: Priorities) -> Plan {
 
 pub fn Plan.apply(edit self, event: Event) {
   @catalog.apply(event)
-  for id in @queue.turns.size..@catalog.entries.size {
-    @queue.push(turn_of(@catalog.entries[id], @priorities))
-  }
+  subject = catalog.subject(event)
+  @queue.set(subject, turn_of(@catalog.entries[subject], @priorities))
+  for found in @queue.turns.size..@catalog.entries.size {
+    invariant @queue.turns.size == found
+    invariant every id in 0..found { is_fair_turn(@queue.turns[id], @catalog.entries[id]) }
 
-  id = catalog.subject(event)
-  @queue.set(id, turn_of(@catalog.entries[id], @priorities))
+    @queue.push(turn_of(@catalog.entries[found], @priorities))
+  }
 }
 
 // Returns none when all that's left has been tried `tries` times.
 pub fn Plan.next(self, tries: Int) -> Job? {
+  // While anything awaits its first try, there's a job, and it's a first try.
+  claim if tries >= 1 and any entry in @catalog.entries { awaits_first_try(entry) } {
+    result is some(job)
+      and awaits_first_try(@catalog.entries[job.entry])
+      and reads_a_gap(job.task, @catalog.entries[job.entry], only_untried: true)
+  }
+
+  // A recovered byte is never read again.
+  claim if result is some(job) {
+    reads_a_gap(job.task, @catalog.entries[job.entry], only_untried: false)
+  }
+
   id = try @queue.first()
   step = next_step(@catalog.entries[id]) else panic("only an entry with work left has a turn")
   if step.round >= tries { return none }

@@ -11,21 +11,54 @@ type Place = (Size, Bool, Int, EntryId)
 fn place_of(turn: Turn, id: EntryId) -> Place { (turn.round, turn.is_skipped, turn.rank, id) }
 
 pub type Queue { pub readonly turns: List<Turn?>, order: SortedMap<Place, ()> }
+  claim @order.is_valid()
+  claim every id in 0..@turns.size {
+    if @turns[id] is some(turn) {
+      any held in @order.entries() { held.key == place_of(turn, id) }
+    }
+  }
+  claim every held in @order.entries() {
+    held.key.3 < @turns.size
+      and @turns[held.key.3] is some(turn)
+      and held.key == place_of(turn, held.key.3)
+  }
 
-pub fn Queue.new() -> Queue { Queue { turns: [], order: SortedMap.new() } }
+pub fn Queue.new() -> Queue {
+  claim result.turns.is_empty()
+
+  Queue { turns: [], order: SortedMap.new() }
+}
 
 // Adds the next entry.
 pub fn Queue.push(edit self, turn: Turn?) {
+  claim @turns == old @turns + [turn]
+
   @turns.push(none)
   @set(@turns.size - 1, turn)
 }
 
 pub fn Queue.set(edit self, id: EntryId, turn: Turn?) {
   require id < @turns.size
+  claim @turns.size == old @turns.size
+  claim every each in 0..@turns.size {
+    @turns[each] == if each == id { turn } else { (old @turns)[each] }
+  }
 
   if @turns[id] is some(before) { _ = @order.remove(place_of(before, id)) }
   if turn is some(now) { _ = @order.put(place_of(now, id), ()) }
   @turns[id] = turn
 }
 
-pub fn Queue.first(self) -> EntryId? { (try @order.first()).key.3 }
+pub fn Queue.first(self) -> EntryId? {
+  claim if result is none {
+    every turn in @turns { turn is none }
+  }
+
+  claim if result is some(id) {
+    id < @turns.size and @turns[id] is some(first) and every turn in @turns {
+      if turn is some(other) { first.round <= other.round }
+    }
+  }
+
+  (try @order.first()).key.3
+}
