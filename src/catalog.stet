@@ -93,10 +93,8 @@ fn Entry.place(edit self) {
 }
 
 fn Entry.start_over(edit self) {
-  if @is_placed { fail Impossible {} }
-  :file(file) = @content else fail Impossible {}
-  @content = content_of(:file(file.version, file.permissions))
-  @held_until = 0
+  if @is_placed or @content is not :file(_) { fail Impossible {} }
+  self = Entry { path: @path, content: :unknown(may_be_folder: false) }
 }
 
 pub type Catalog {
@@ -121,7 +119,7 @@ pub fn subject(event: Event) -> EntryId {
     :started(_, _) => 0
     :stalled(job, _) => job.entry
     :tried(attempt) => attempt.job.entry
-    :found(id, _) | :skipped(id, _) | :placed(id) | :lost_copy(id) => id
+    :found(id, _) | :skipped(id, _) | :placed(id) | :started_over(id) => id
   }
 }
 
@@ -134,10 +132,10 @@ pub fn Catalog.apply(edit self, event: Event) {
 
   claim every id in (old @entries.size)..@entries.size { @entries[id].content is :unknown(_) }
 
-  // No event takes back a recovered byte, unless its copy has been removed from the destination.
+  // No event takes back a recovered byte, except the one for a file whose copy is gone.
   claim every id in 0..old @entries.size {
     every at: Int {
-      if (old @entries)[id].has_recovered(at) and event != :lost_copy(id) {
+      if (old @entries)[id].has_recovered(at) and event != :started_over(id) {
         @entries[id].has_recovered(at)
       }
     }
@@ -164,7 +162,7 @@ pub fn Catalog.apply(edit self, event: Event) {
     :found(_, names) => @add_names(id, names)
     :skipped(_, span) => @entries[id].skip(span)
     :placed(_) => @entries[id].place()
-    :lost_copy(_) => @entries[id].start_over()
+    :started_over(_) => @entries[id].start_over()
   }
 }
 

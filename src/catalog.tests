@@ -41,8 +41,8 @@ test "a file that won't open is held back, and its bytes aren't blamed" {
 
 test "a file whose copy was lost starts over" {
   var catalog = half_read()
-  catalog.apply(:lost_copy(1))
-  expect catalog.tally() == Tally { recovered: 0, missing: 100 }
+  catalog.apply(:started_over(1))
+  expect catalog.entries[1] == Entry { path: "a", content: :unknown(false) }
 }
 
 test "listing a folder again adds only the new names" {

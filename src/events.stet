@@ -51,5 +51,5 @@ pub type Event =
   | tried(Attempt)
   | found(folder: EntryId, List<Name>)  // Even a listing that then fails may find some names.
   | skipped(EntryId, Span)
-  | placed(EntryId)     // It's now in the rescued tree.
-  | lost_copy(EntryId)  // Someone removed or resized its incomplete copy.
+  | placed(EntryId)        // It's now in the rescued tree.
+  | started_over(EntryId)  // It has no copy to build on, and is to be examined afresh.

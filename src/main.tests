@@ -145,6 +145,21 @@ test "a copy never mixes two versions of a file" with scenarios {
     write_file("drive/mapa.png", List.filled(map_size, u8(7)))
     expect run_rescue().stderr.contains("it has changed since it was first seen")
     expect copy_of("mapa.png") == before
+
+    remove_file("to/{destination.copy_path("mapa.png")}")
+    expect run_rescue().exit_code == 0
+    expect read_file_bytes("to/rescued/mapa.png") == List.filled(map_size, u8(7))
+  })
+}
+
+test "a file that changed before any of it was read is rescued as it is now" with scenarios {
+  with_drive(() => {
+    write_file("faults", "fail open mapa.png")
+    _ = run_rescue("--tries 1")
+    write_file("faults", "")
+    write_file("drive/mapa.png", "redrawn")
+    expect run_rescue().exit_code == 1
+    expect run_rescue().exit_code == 0 and read_file("to/rescued/mapa.png") == "redrawn"
   })
 }
 

@@ -156,7 +156,7 @@ pub fn history_line(catalog: Catalog, event: Event) -> Text? {
       "{at} round {job.round + 1}: {job_words(catalog, job)}: {result} ({took.ms()} ms)"
     }
     :skipped(id, span) => "  skip {name_of(catalog.entries[id])} {range(span)}"
-    :lost_copy(id) => "  start {name_of(catalog.entries[id])} again, as its copy is gone"
+    :started_over(id) => "  start {name_of(catalog.entries[id])} again from the beginning"
     :stalled(_, _) | :found(_, _) | :placed(_) => none
   }
 }

@@ -93,14 +93,19 @@ pub fn Session.begin(edit self, source: Str) {
 fn Session.check_copy(edit self, id: EntryId) {
   entry = @plan.catalog.entries[id]
   file = entry.file() else return
-  if entry.is_placed or not file.coverage.has_any_recovered() { return }
+  if entry.is_placed { return }
+  if not file.coverage.has_any_recovered() {
+    // There's nothing of the old version to lose, or to mix with the new one.
+    if entry.last_trouble is some(:changed) { @note(:started_over(id)) }
+    return
+  }
 
   match @destination.check_copy(entry.path, file) {
     :intact => {}
     :resized => fail AlteredCopy { path: destination.copy_path(entry.path) }
     :lost => {
       say("the copy of {report.name_of(entry)} is gone, so it will be read again")
-      @note(:lost_copy(id))
+      @note(:started_over(id))
     }
   }
 }
