@@ -40,6 +40,7 @@ pub fn Destination.open(path: Path) -> Destination {
 
 // The bytes aren't safe until `sync` has returned.
 pub fn Destination.write(edit self, path: Str, file: File, span: Span, bytes: [u8]) {
+  // Only missing bytes are ever written.
   require file.coverage.gap_at(span) is not none, bytes.size == span.size()
 
   name = copy_path(path)
@@ -133,13 +134,10 @@ pub fn Destination.place(self, entries: [Entry]) -> List<io.Error?> {
   refusals
 }
 
-// A failure that's about one name is returned. Any other means that the disk is in trouble.
+// Disks refuse a name with all sorts of errors, and one name mustn't stop a rescue. If the disk
+// itself is in trouble, the next sync or write says so.
 fn refusal_of(change: fn() fails io.Error) -> io.Error? {
-  change() catch e {
-    if e.reason is :exists | :invalid | :not_folder | :is_folder | :not_file | :link { return e }
-    fail e
-  }
-
+  change() catch e { return e }
   none
 }
 

@@ -75,6 +75,14 @@ test "names that this disk can't tell apart don't replace each other" {
   expect to.top.read_text(copy_path("ATA")) == "other"
 }
 
+test "a name that's refused for any reason keeps its copy, and doesn't stop the others" {
+  var to = new_destination()
+  entries: List<Entry> = [to.whole("a", "first"), to.whole("b", "other")]
+  FileControl.rename_new_in.answer_next(:failed(each(:other, :denied)))
+  expect to.place(entries) is [some(_), none]
+  expect to.top.read_text(copy_path("a")) == "first" and to.top.read_text("rescued/b") == "other"
+}
+
 test "a copy that someone removed or cut short is noticed" {
   var to = new_destination(), file = new_file(6)
   to.recover("a", edit file, 0, "abc")

@@ -215,6 +215,7 @@ fn Session.note_stall(edit self, job: Job, at: Moment) {
 }
 
 fn Session.keep(edit self, job: Job, span: Span, bytes: [u8]) -> Outcome {
+  // allow(slow-guard): a file's few stretches are quick to check, beside a read from a drive.
   @destination.write(@plan.catalog.entries[job.entry].path, @file_of(job), span, bytes) catch e {
     // One file's length, which may be nonsense, mustn't stop the others.
     if e.reason is :too_large {
