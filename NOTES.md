@@ -16,4 +16,32 @@
 4. A file under its own name in the rescued tree is whole. Any other copy is named as incomplete.
 5. The map never calls a byte recovered unless it's safe on the destination, even after a power cut.
 6. A read that hangs can't hang the rescue, and the next run remembers that it was tried.
-7. The failing drive is never written to.
+7. Nothing on the failing drive is created, changed or removed.
+
+## Other rules
+- A folder, a name or a file that can't be listed, examined or opened waits for the next round. Once
+  it can be, what's in it gets its first try before any other retry.
+- An attempt that fails, or takes over a quarter of a second, is saved at once. Quick successes are
+  saved each second, so a kill or a power cut may have the last second's reads done again. Until
+  then, the gaps in a copy may hold something other than zeros.
+- A slow read that's cut off by Ctrl-C, a kill or a power cut counts as a failure.
+- After each failure, the run stops if the source folder is gone, empty or silent five times in a
+  row. An empty source is refused at the start too, since it's probably an unmounted drive.
+- A file whose length or time has changed isn't read into its old copy. The next run starts it over
+  if it has no copy, so move the copy away to get the new version.
+- An incomplete copy that has been removed is read again. One whose length has changed stops the run
+  from starting. An edit that keeps its length isn't noticed.
+- What's in `rescued/` is never replaced or checked again, so it may be moved away. A whole file
+  whose name is taken there, or isn't allowed, stays in `incomplete/`, and the map says "not moved".
+- A file with no recovered bytes has no copy, and is only in the map.
+- Names that appear in a folder after it has been fully listed aren't noticed.
+- Links, pipes, sockets and devices are listed in the map, aren't followed or copied, and don't
+  count as missing. Each hard link becomes a file of its own.
+- A file keeps its modification time and its permissions, less the umask, and its new owner can
+  always read and write it. Owners, and folders' times and permissions, aren't kept, so a new
+  destination is private to the user.
+- A run is refused if the source and the destination overlap, if another run has the destination, if
+  that has a rescue's names but no journal, or if it's the rescue of another path and `--moved`
+  isn't given.
+- In the priorities, blank lines and those that begin with `#` are ignored. They may change from run
+  to run. A line that matches nothing is reported at the end.

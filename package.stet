@@ -6,3 +6,4 @@ limits src/main.stet
   may read anything
   may edit $--to
   may run /proc/self/exe reader -- *
+  only src/drive may use programs

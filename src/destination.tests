@@ -113,3 +113,6 @@ test "any path gives a copy a short, visible name that says what it is" (path: T
 
 expect copy_path("mapas/São João: 1.png").starts_with("incomplete/São_João__1.png.")
 expect copy_path("a/.x").starts_with("incomplete/_x.") and copy_path("a/.x") != copy_path("b/.x")
+
+// A later version has to find the copies that this one made.
+expect copy_path("mapas/rua.png") == "incomplete/rua.png.783ec1640a78895c.incomplete"
