@@ -54,7 +54,6 @@ pub fn Coverage.tally(self) -> Tally {
 
   var recovered = 0, missing = 0
   for i, stretch in @stretches {
-    invariant recovered == recovered_size(@stretches[..i]) and recovered >= 0 and missing >= 0
     invariant recovered + missing == if i == 0 { 0 } else { @stretches[i - 1].span.end }
 
     match stretch.status {

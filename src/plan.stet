@@ -103,6 +103,7 @@ pub fn Plan.apply(edit self, event: Event) {
   subject = catalog.subject(event)
   @queue.set(subject, turn_of(@catalog.entries[subject], @priorities))
   for found in @queue.turns.size..@catalog.entries.size {
+    // Every entry before this one already has the right turn.
     invariant @queue.turns.size == found
     invariant every id in 0..found { is_fair_turn(@queue.turns[id], @catalog.entries[id]) }
 
