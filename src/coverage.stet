@@ -26,16 +26,50 @@ spec fn tiles(stretches: [Stretch], length: Int) -> Bool {
     and every i in 1..stretches.size { stretches[i - 1].span.end == stretches[i].span.start }
 }
 
-spec fn recovers(stretches: [Stretch], at: Int) -> Bool {
-  any stretch in stretches { stretch.status is :recovered and stretch.span.has(at) }
+spec fn gives(stretches: [Stretch], at: Int, status: Status) -> Bool {
+  any stretch in stretches { stretch.status == status and stretch.span.has(at) }
 }
 
-pub spec fn Coverage.has_recovered(self, at: Int) -> Bool { recovers(@stretches, at) }
+proof fn none_overlap(stretches: [Stretch], length: Int) {
+  require tiles(stretches, length)
+  claim every j in 0..stretches.size {
+    every i in 0..j { stretches[i].span.end <= stretches[j].span.start }
+  }
+}
+
+proof fn none_is_left_out(stretches: [Stretch], length: Int, at: Int) {
+  require tiles(stretches, length), 0 <= at < length
+  claim any stretch in stretches { stretch.span.has(at) }
+
+  last = stretches.size - 1
+  if at < stretches[last].span.start {
+    none_is_left_out(stretches[..last], stretches[last].span.start, at)
+  }
+}
+
+// What has become of one byte. Each of the file's bytes has just one status, and no other has any.
+pub spec fn Coverage.status_at(self, at: Int) -> Status? {
+  opaque
+
+  claim (result is not none) == (0 <= at < @length)
+  claim every stretch in @stretches {
+    if stretch.span.has(at) { result == stretch.status }
+  }
+
+  claim if result is some(status) { gives(@stretches, at, status) }
+
+  none_overlap(@stretches, @length)
+  if 0 <= at < @length { none_is_left_out(@stretches, @length, at) }
+  @stretches.first_where(stretch => stretch.span.has(at))?.status
+}
+
+pub spec fn Coverage.has_recovered(self, at: Int) -> Bool { @status_at(at) is some(:recovered) }
 
 // A file that nobody has tried to read.
 pub fn Coverage.new(length: Size) -> Coverage {
   claim result.length == length
   claim every at: Int { not result.has_recovered(at) }
+  claim every at in 0..length { result.status_at(at) == :missing(Gap {}) }
 
   if length == 0 { return Coverage { length, stretches: [] } }
   untried = Stretch { span: Span { start: 0, end: length }, status: :missing(Gap {}) }
@@ -66,15 +100,26 @@ pub fn Coverage.tally(self) -> Tally {
 }
 
 pub fn Coverage.is_whole(self) -> Bool {
-  claim if result {
-    every at in 0..@length { @has_recovered(at) }
-  }
+  claim result == every at in 0..@length { @has_recovered(at) }
 
+  prove every stretch in @stretches { @status_at(stretch.span.start) == stretch.status }
   @stretches.all(stretch => stretch.status is :recovered)
 }
 
 pub fn Coverage.has_any_recovered(self) -> Bool {
+  claim result == any at in 0..@length { @has_recovered(at) }
+
+  prove every stretch in @stretches { @status_at(stretch.span.start) == stretch.status }
   @stretches.any(stretch => stretch.status is :recovered)
+}
+
+// Whether the whole span is missing, and lies within one stretch.
+pub spec fn Coverage.has_gap(self, span: Span) -> Bool {
+  any stretch in @stretches {
+    stretch.status is :missing(_)
+      and stretch.span.start <= span.start
+      and span.end <= stretch.span.end
+  }
 }
 
 fn Coverage.index_around(self, span: Span) -> Size? {
@@ -85,6 +130,12 @@ fn Coverage.index_around(self, span: Span) -> Size? {
 
 // Returns none unless the whole span is missing, and lies within one stretch.
 pub fn Coverage.gap_at(self, span: Span) -> Gap? {
+  claim (result is not none) == @has_gap(span)
+  claim if result is some(gap) {
+    every at in span.start..span.end { @status_at(at) == :missing(gap) }
+  }
+
+  proof none_overlap(@stretches, @length)
   :missing(gap) = @stretches[try @index_around(span)].status else return none
   gap
 }
@@ -94,16 +145,24 @@ pub fn Coverage.gap_at(self, span: Span) -> Gap? {
 pub fn Coverage.mark(edit self, span: Span, status: Status) -> Bool {
   claim @length == old @length
 
+  // Exactly the span's bytes get the new status, and only if they were missing.
+  claim result == (old self).has_gap(span)
+  claim every at: Int {
+    @status_at(at) == if result and span.has(at) { status } else { (old self).status_at(at) }
+  }
+
   // A recovered byte stays recovered, and no other becomes so unless it's marked that way.
   claim every at: Int {
     @has_recovered(at)
       == ((old self).has_recovered(at) or (result and status is :recovered and span.has(at)))
   }
 
+  proof none_overlap(@stretches, @length)
   index = @index_around(span) else return false
   around = @stretches[index]
   if around.status is :recovered { return false }
 
+  prove every byte in span.start..span.end { @status_at(byte) == around.status }
   var at = index
   if span.end < around.span.end { split(edit @stretches, at, span.end) }
   if around.span.start < span.start {
@@ -111,7 +170,17 @@ pub fn Coverage.mark(edit self, span: Span, status: Status) -> Bool {
     at += 1
   }
 
+  prove tiles(@stretches, @length) and @stretches[at].span == span
+  proof none_overlap(@stretches, @length)
   @stretches[at].status = status
+  prove every byte: Int {
+    every given: Status {
+      if gives(@stretches, byte, given) {
+        if span.has(byte) { given == status } else { gives(old @stretches, byte, given) }
+      }
+    }
+  }
+
   if at + 1 < @stretches.size { join_if_alike(edit @stretches, at) }
   if at > 0 { join_if_alike(edit @stretches, at - 1) }
   true
@@ -119,7 +188,15 @@ pub fn Coverage.mark(edit self, span: Span, status: Status) -> Bool {
 
 fn split(edit stretches: List<Stretch>, index: Size, at: Size) {
   require index < stretches.size and stretches[index].span.start < at < stretches[index].span.end
-  claim every byte: Int { recovers(stretches, byte) == recovers(old stretches, byte) }
+  claim every byte: Int {
+    every status: Status {
+      gives(stretches, byte, status) == gives(old stretches, byte, status)
+    }
+  }
+
+  claim every length: Int {
+    if tiles(old stretches, length) { tiles(stretches, length) }
+  }
 
   Stretch { span, status } = stretches[index]
   stretches[index] = Stretch { span: Span { start: span.start, end: at }, status }
@@ -130,7 +207,15 @@ fn split(edit stretches: List<Stretch>, index: Size, at: Size) {
 fn join_if_alike(edit stretches: List<Stretch>, index: Size) {
   require index + 1 < stretches.size
   require stretches[index].span.end == stretches[index + 1].span.start
-  claim every byte: Int { recovers(stretches, byte) == recovers(old stretches, byte) }
+  claim every byte: Int {
+    every status: Status {
+      gives(stretches, byte, status) == gives(old stretches, byte, status)
+    }
+  }
+
+  claim every length: Int {
+    if tiles(old stretches, length) { tiles(stretches, length) }
+  }
 
   (first, second) = (stretches[index], stretches[index + 1])
   if first.status != second.status { return }
