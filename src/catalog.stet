@@ -1,5 +1,5 @@
 // All that's known about the source folder so far.
-import ./coverage { Coverage, Gap, Span }
+import ./coverage { Coverage, Gap, Span, Status }
 import ./events { Attempt, EntryId, Event, Finding, Job, Name, Permissions, Trouble, Version }
 
 pub data File { version: Version, permissions: Permissions, coverage: Coverage }
@@ -29,6 +29,14 @@ pub spec fn Entry.has_recovered(self, at: Int) -> Bool {
   @content is :file(file) and file.coverage.has_recovered(at)
 }
 
+pub spec fn Entry.status_at(self, at: Int) -> Status? {
+  if @content is :file(file) { file.coverage.status_at(at) } else { none }
+}
+
+pub spec fn Entry.has_gap(self, span: Span) -> Bool {
+  @content is :file(file) and file.coverage.has_gap(span)
+}
+
 spec fn Entry.is_rightly_placed(self) -> Bool {
   if @is_placed and @content is :file(file) {
     every at in 0..file.coverage.length { file.coverage.has_recovered(at) }
@@ -51,7 +59,7 @@ pub fn Entry.is_ready_to_place(self) -> Bool {
 // An event that can't follow those before it.
 pub data Impossible {}
 
-fn Entry.mark(edit self, span: Span, status: coverage.Status) {
+fn Entry.mark(edit self, span: Span, status: Status) {
   if edit @content is :file(file) and file.coverage.mark(span, status) { return }
   fail Impossible {}
 }
@@ -123,6 +131,85 @@ pub fn subject(event: Event) -> EntryId {
   }
 }
 
+// What an event does to each byte of a file. A good read recovers its span, a failed one counts
+// once against each byte of it, and a skip counts against none. No other byte changes at all.
+spec fn counts_each_byte(before: Entry, event: Event, after: Entry) -> Bool {
+  every at: Int {
+    match event {
+      :tried(Attempt { job: Job { task: :read(span), .. }, outcome: :copied, .. })
+        if span.has(at) => after.status_at(at) is some(:recovered)
+      :tried(Attempt { job: Job { task: :read(span), .. }, outcome: :unreadable(_), .. })
+        if span.has(at) => before.status_at(at) is some(:missing(was))
+          and after.status_at(at) is some(:missing(now))
+          and now.failures == was.failures + 1
+          and not now.is_skipped
+      :skipped(_, span) if span.has(at) => before.status_at(at) is some(:missing(was))
+        and after.status_at(at) is some(:missing(now))
+        and now.failures == was.failures
+        and now.is_skipped
+      else => after.status_at(at) == before.status_at(at)
+    }
+  }
+}
+
+// It's what the drive said, and nothing in it has been tried.
+spec fn is_newly_found(entry: Entry, finding: Finding) -> Bool {
+  match finding {
+    :folder => entry.content is :folder(false)
+    :file(version, _) => entry.content is :file(file)
+      and file.version == version
+      and every at in 0..version.length { entry.status_at(at) == :missing(Gap {}) }
+    :link(_) => entry.content is :link(_)
+    :special => entry.content is :special
+  }
+}
+
+// What an event does to what's known of its entry. Nothing stops being work to do unless it's done.
+spec fn learns_from(before: Entry, event: Event, after: Entry) -> Bool {
+  match event {
+    :tried(Attempt { outcome: :inspected(finding), .. }) =>
+      before.content is :unknown(_) and is_newly_found(after, finding)
+    :tried(Attempt { outcome: :listed, .. }) =>
+      before.content is :folder(_) and after.content is :folder(true)
+    :started_over(_) =>
+      before.content is :file(_) and not before.is_placed and after.content is :unknown(_)
+    else => if before.content is :file(was) {
+      after.content is :file(now)
+        and now.version == was.version
+        and counts_each_byte(before, event, after)
+    } else {
+      after.content == before.content
+    }
+  }
+}
+
+// An entry that can't be reached waits for the next round, and nothing else holds one back.
+spec fn round_after(before: Entry, event: Event) -> Int {
+  match event {
+    :tried(Attempt { job, outcome: :unreachable(_), .. }) => job.round + 1
+    :tried(_) | :started_over(_) => 0
+    else => before.held_until
+  }
+}
+
+// Whether the event can happen to the entry as it is.
+pub spec fn Entry.allows(self, event: Event) -> Bool {
+  match event {
+    :started(_, _) | :stalled(_, _) => true
+    :tried(attempt) => match (attempt.job.task, attempt.outcome) {
+      (_, :unreachable(_)) => true
+      (:inspect, :inspected(_)) => @content is :unknown(_)
+      (:list, :listed) => @content is :folder(_)
+      (:read(span), :copied | :unreadable(_)) => @has_gap(span)
+      else => false
+    }
+    :found(_, _) => @content is :folder(_)
+    :skipped(_, span) => @has_gap(span)
+    :placed(_) => @is_ready_to_place()
+    :started_over(_) => @content is :file(_) and not @is_placed
+  }
+}
+
 pub fn Catalog.apply(edit self, event: Event) {
   claim if fails { identical(@entries, old @entries) }
   claim @entries.size >= old @entries.size
@@ -147,6 +234,25 @@ pub fn Catalog.apply(edit self, event: Event) {
       if @entries[id].has_recovered(at) and not (old @entries)[id].has_recovered(at) {
         event is :tried(attempt) and attempt.job.entry == id and is_good_read_of(attempt, at)
       }
+    }
+  }
+
+  // An event is refused only if it can't happen, and otherwise has exactly its effect.
+  spec about = subject(event)
+  claim succeeds == (about < old @entries.size and (old @entries)[about].allows(event))
+  claim if succeeds { learns_from((old @entries)[about], event, @entries[about]) }
+  claim if succeeds {
+    @entries[about].held_until == round_after((old @entries)[about], event)
+  }
+
+  claim every id in (old @entries.size)..@entries.size { @entries[id].held_until == 0 }
+
+  // A job that stalled stays on record until an attempt's outcome is.
+  claim if succeeds {
+    match event {
+      :stalled(job, at) => @stalled == (job, at)
+      :tried(_) => @stalled is none
+      else => @stalled == old @stalled
     }
   }
 
