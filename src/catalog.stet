@@ -116,6 +116,16 @@ pub type Catalog {
   claim every entry in @entries {
     if entry.is_placed { entry.content is not :unknown(_) }
   }
+  // A name is only passed over as known if it has an entry.
+  claim every path in @paths {
+    any entry in @entries { entry.path == path }
+  }
+
+spec fn Catalog.has_name(self, folder: EntryId, name: Name) -> Bool {
+  folder < @entries.size and any entry in @entries {
+    entry.path == if folder == 0 { name.text } else { @entries[folder].path + "/" + name.text }
+  }
+}
 
 pub fn Catalog.new() -> Catalog {
   Catalog { entries: [Entry { path: "", content: :folder(is_listed: false), is_placed: true }] }
@@ -246,6 +256,13 @@ pub fn Catalog.apply(edit self, event: Event) {
   }
 
   claim every id in (old @entries.size)..@entries.size { @entries[id].held_until == 0 }
+
+  // Every name that's found gets an entry, and keeps it.
+  claim if succeeds and event is :found(folder, names) {
+    every name in names { @has_name(folder, name) }
+  }
+
+  claim every id in 0..old @entries.size { @entries[id].path == (old @entries)[id].path }
 
   // A job that stalled stays on record until an attempt's outcome is.
   claim if succeeds {
