@@ -32,6 +32,35 @@ spec fn awaits_first_try(entry: Entry) -> Bool {
   }
 }
 
+// It has work left that may be done in this round or an earlier one.
+spec fn is_due(entry: Entry, round: Int) -> Bool {
+  entry.held_until <= round and match entry.content {
+    :unknown(_) => true
+    :folder(is_listed) => not is_listed
+    :file(file) => any stretch in file.coverage.stretches {
+      stretch.status is :missing(gap) and gap.failures <= round
+    }
+    :link(_) | :special => false
+  }
+}
+
+// The task is what the entry needs, and a read is of bytes that have failed at most `round` times.
+spec fn suits(task: Task, entry: Entry, round: Int) -> Bool {
+  match task {
+    :inspect => entry.content is :unknown(_)
+    :list => entry.content is :folder(false)
+    :read(span) => entry.has_gap(span) and every at in span.start..span.end {
+      entry.status_at(at) is some(:missing(gap))
+        and gap.failures <= round
+        and is_narrow_enough(span, gap.failures)
+    }
+  }
+}
+
+spec fn is_narrow_enough(span: Span, failures: Int) -> Bool {
+  span.size() <= if failures >= 2 { 4_096 } else if failures == 1 { 65_536 } else { 1_048_576 }
+}
+
 // If the task is a read, it stays inside one stretch that's missing, and that has never failed if
 // it's `only_untried`.
 spec fn reads_a_gap(task: Task, entry: Entry, only_untried: Bool) -> Bool {
@@ -62,6 +91,10 @@ fn is_easier(a: Gap, b: Gap) -> Bool { (a.failures, a.is_skipped) < (b.failures,
 fn next_step(entry: Entry) -> Step? {
   claim awaits_first_try(entry) == (result is some(step) and step.round == 0)
   claim if result is some(step) { reads_a_gap(step.task, entry, only_untried: step.round == 0) }
+  claim if result is some(step) { suits(step.task, entry, step.round) }
+  claim every round: Int {
+    is_due(entry, round) == (result is some(step) and step.round <= round)
+  }
 
   match entry.content {
     :unknown(_) => Step { task: :inspect, round: entry.held_until }
@@ -77,7 +110,9 @@ fn next_step(entry: Entry) -> Step? {
 }
 
 spec fn is_fair_turn(turn: Turn?, entry: Entry) -> Bool {
-  awaits_first_try(entry) == (turn is some(given) and given.round == 0)
+  awaits_first_try(entry) == (turn is some(given) and given.round == 0) and every round: Int {
+    is_due(entry, round) == (turn is some(given) and given.round <= round)
+  }
 }
 
 fn turn_of(entry: Entry, priorities: Priorities) -> Turn? {
@@ -123,6 +158,19 @@ pub fn Plan.next(self, tries: Int) -> Job? {
   // A recovered byte is never read again.
   claim if result is some(job) {
     reads_a_gap(job.task, @catalog.entries[job.entry], only_untried: false)
+  }
+
+  // It gives up only when nothing has a try left, and never goes past the last.
+  claim (result is not none) == any entry in @catalog.entries { is_due(entry, tries - 1) }
+  claim if result is some(job) {
+    job.round < tries
+      and is_due(@catalog.entries[job.entry], job.round)
+      and suits(job.task, @catalog.entries[job.entry], job.round)
+  }
+
+  // No round goes on while an earlier one has work left.
+  claim if result is some(job) {
+    every entry in @catalog.entries { not is_due(entry, job.round - 1) }
   }
 
   id = try @queue.first()
