@@ -61,6 +61,19 @@ spec fn is_narrow_enough(span: Span, failures: Int) -> Bool {
   span.size() <= if failures >= 2 { 4_096 } else if failures == 1 { 65_536 } else { 1_048_576 }
 }
 
+// Of its bytes that have failed least, only skipped ones are left.
+spec fn is_put_off(entry: Entry) -> Bool {
+  entry.content is :file(file) and any stretch in file.coverage.stretches {
+    stretch.status is :missing(skipped) and every other in file.coverage.stretches {
+      if other.status is :missing(gap) and not gap.is_skipped { gap.failures > skipped.failures }
+    }
+  }
+}
+
+spec fn rank_of(entry: Entry, priorities: Priorities) -> Int {
+  priorities.rank(entry.path, may_be_folder: entry.content is :unknown(true) | :folder(_))
+}
+
 // If the task is a read, it stays inside one stretch that's missing, and that has never failed if
 // it's `only_untried`.
 spec fn reads_a_gap(task: Task, entry: Entry, only_untried: Bool) -> Bool {
@@ -76,6 +89,14 @@ spec fn reads_a_gap(task: Task, entry: Entry, only_untried: Bool) -> Bool {
 
 // The first of the missing stretches that have been tried least.
 fn easiest_gap(coverage: Coverage) -> (Span, Gap)? {
+  claim if result is some((span, gap)) {
+    any stretch in coverage.stretches { stretch.span == span and stretch.status == :missing(gap) }
+  }
+
+  claim every stretch in coverage.stretches {
+    if stretch.status is :missing(gap) { result is some((_, best)) and not is_easier(gap, best) }
+  }
+
   var easiest: (Span, Gap)? = none
   for stretch in coverage.stretches {
     :missing(gap) = stretch.status else continue
@@ -96,6 +117,8 @@ fn next_step(entry: Entry) -> Step? {
     is_due(entry, round) == (result is some(step) and step.round <= round)
   }
 
+  claim if result is some(step) { step.is_skipped == is_put_off(entry) }
+
   match entry.content {
     :unknown(_) => Step { task: :inspect, round: entry.held_until }
     :folder(false) => Step { task: :list, round: entry.held_until }
@@ -115,8 +138,15 @@ spec fn is_fair_turn(turn: Turn?, entry: Entry) -> Bool {
   }
 }
 
+spec fn is_ranked(turn: Turn?, entry: Entry, priorities: Priorities) -> Bool {
+  if turn is some(given) {
+    given.is_skipped == is_put_off(entry) and given.rank == rank_of(entry, priorities)
+  }
+}
+
 fn turn_of(entry: Entry, priorities: Priorities) -> Turn? {
   claim is_fair_turn(result, entry)
+  claim is_ranked(result, entry, priorities)
 
   step = try next_step(entry)
   rank = priorities.rank(entry.path, may_be_folder: entry.content is :unknown(true) | :folder(_))
@@ -126,6 +156,9 @@ fn turn_of(entry: Entry, priorities: Priorities) -> Turn? {
 pub type Plan { pub readonly catalog: Catalog, pub readonly priorities: Priorities, queue: Queue }
   claim @queue.turns.size == @catalog.entries.size
   claim every id in 0..@queue.turns.size { is_fair_turn(@queue.turns[id], @catalog.entries[id]) }
+  claim every id in 0..@queue.turns.size {
+    is_ranked(@queue.turns[id], @catalog.entries[id], @priorities)
+  }
 
 pub fn Plan.new(take catalog: Catalog, take priorities: Priorities) -> Plan {
   var queue = Queue.new()
@@ -141,6 +174,9 @@ pub fn Plan.apply(edit self, event: Event) {
     // Every entry before this one already has the right turn.
     invariant @queue.turns.size == found
     invariant every id in 0..found { is_fair_turn(@queue.turns[id], @catalog.entries[id]) }
+    invariant every id in 0..found {
+      is_ranked(@queue.turns[id], @catalog.entries[id], @priorities)
+    }
 
     @queue.push(turn_of(@catalog.entries[found], @priorities))
   }
@@ -171,6 +207,20 @@ pub fn Plan.next(self, tries: Int) -> Job? {
   // No round goes on while an earlier one has work left.
   claim if result is some(job) {
     every entry in @catalog.entries { not is_due(entry, job.round - 1) }
+  }
+
+  // Within a round, what was skipped comes last, and otherwise the priorities decide.
+  claim if result is some(job) {
+    chosen = @catalog.entries[job.entry]
+    every other in @catalog.entries {
+      if is_due(other, job.round) {
+        if is_put_off(chosen) == is_put_off(other) {
+          rank_of(chosen, @priorities) <= rank_of(other, @priorities)
+        } else {
+          is_put_off(other)
+        }
+      }
+    }
   }
 
   id = try @queue.first()

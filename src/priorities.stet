@@ -45,6 +45,21 @@ fn Priority.covers(self, plain_path: Str) -> Bool {
 // Lower ranks are rescued first. Each pattern has two: one for what it covers, and the next for
 // folders in which it might find more.
 pub fn Priorities.rank(self, path: Str, may_be_folder: Bool) -> Int {
+  // It's the first line that wants the path, or else it comes after them all.
+  claim 0 <= result <= 2 * @list.size
+  claim every index, priority in @list {
+    if 2 * index <= result {
+      (result == 2 * index) == priority.covers(spelled_plainly(path))
+    }
+  }
+
+  claim every index, priority in @list {
+    if 2 * index < result {
+      (result == 2 * index + 1)
+        == (may_be_folder and priority.pattern.may_match_inside(spelled_plainly(path)))
+    }
+  }
+
   if @list.is_empty() { return 0 }
 
   plain_path = spelled_plainly(path)

@@ -60,5 +60,13 @@ pub fn Queue.first(self) -> EntryId? {
     }
   }
 
+  claim if result is some(id) and @turns[id] is some(first) {
+    every turn in @turns {
+      if turn is some(other) and other.round == first.round {
+        (first.is_skipped, first.rank) <= (other.is_skipped, other.rank)
+      }
+    }
+  }
+
   (try @order.first()).key.3
 }
