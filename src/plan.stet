@@ -1,7 +1,7 @@
 // Decides what to try next. It uses no ports.
 import ./catalog { Catalog, Entry }
 import ./coverage { Coverage, Gap, Span, Stretch }
-import ./events { Event, Job, Task }
+import ./events { Attempt, Event, Job, Task }
 import ./priorities { Priorities }
 import ./queue { Queue, Turn }
 
@@ -22,6 +22,10 @@ spec fn is_untried(stretch: Stretch) -> Bool {
   stretch.status is :missing(gap) and gap.failures == 0
 }
 
+spec fn is_untried_at(entry: Entry, at: Int) -> Bool {
+  entry.status_at(at) is some(:missing(gap)) and gap.failures == 0
+}
+
 // It can be reached as far as anyone knows, and all or part of it has never been tried.
 spec fn awaits_first_try(entry: Entry) -> Bool {
   entry.held_until == 0 and match entry.content {
@@ -29,6 +33,18 @@ spec fn awaits_first_try(entry: Entry) -> Bool {
     :folder(is_listed) => not is_listed
     :file(file) => any stretch in file.coverage.stretches { is_untried(stretch) }
     :link(_) | :special => false
+  }
+}
+
+proof fn awaits_by_bytes(entry: Entry) {
+  claim if entry.content is :file(_) {
+    awaits_first_try(entry) == (entry.held_until == 0 and any at: Int { is_untried_at(entry, at) })
+  }
+
+  if entry.content is :file(file) {
+    prove every stretch in file.coverage.stretches {
+      entry.status_at(stretch.span.start) == stretch.status
+    }
   }
 }
 
@@ -167,8 +183,42 @@ pub fn Plan.new(take catalog: Catalog, take priorities: Priorities) -> Plan {
 }
 
 pub fn Plan.apply(edit self, event: Event) {
+  // The catalog takes the event once, so its claims hold of a plan too.
+  claim Catalog.apply.calls.size == 1
+  claim before Catalog.apply(before, given) { identical(before, old @catalog) and given == event }
+  claim if succeeds {
+    any Catalog.apply(after, _) returned _ { identical(after, @catalog) }
+  }
+
+  // Nothing misses its first try because of a skip, or of what happens to something else.
+  claim every id, entry in old @catalog.entries {
+    if succeeds
+        and awaits_first_try(entry)
+        and not (event is :tried(attempt) and attempt.job.entry == id) {
+      awaits_first_try(@catalog.entries[id])
+    }
+  }
+
+  claim every id in (old @catalog.entries.size)..@catalog.entries.size {
+    if succeeds { awaits_first_try(@catalog.entries[id]) }
+  }
+
+  // After a read, good or bad, a file is in the first round just if other bytes of it are untried.
+  // What can't be reached leaves that round.
+  claim if succeeds and event is :tried(Attempt { job, outcome, .. }) {
+    if outcome is :unreachable(_) {
+      not awaits_first_try(@catalog.entries[job.entry])
+    } else if job.task is :read(span) {
+      awaits_first_try(@catalog.entries[job.entry]) == any at: Int {
+        not span.has(at) and is_untried_at((old @catalog.entries)[job.entry], at)
+      }
+    }
+  }
+
   @catalog.apply(event)
   subject = catalog.subject(event)
+  proof awaits_by_bytes((old @catalog.entries)[subject])
+  proof awaits_by_bytes(@catalog.entries[subject])
   @queue.set(subject, turn_of(@catalog.entries[subject], @priorities))
   for found in @queue.turns.size..@catalog.entries.size {
     // Every entry before this one already has the right turn.
@@ -233,6 +283,14 @@ pub fn Plan.next(self, tries: Int) -> Job? {
 // trouble since the last good byte, which doubles the stride with each failure in a row. What has
 // been skipped once isn't skipped again in the same round.
 pub fn Plan.skip_after(self, job: Job) -> Span? {
+  // It's the rest of the same gap, or the start of that, so it holds no recovered byte.
+  claim if result is some(skip)
+      and job.task is :read(read)
+      and @catalog.entries[job.entry].has_gap(read) {
+    skip.start == read.end
+      and @catalog.entries[job.entry].has_gap(Span { start: read.start, end: skip.end })
+  }
+
   :read(piece) = job.task else return none
   stretches = (try @catalog.entries[job.entry].file()).coverage.stretches
   var trouble_start = 0
