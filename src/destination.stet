@@ -100,6 +100,11 @@ pub type CopyState = intact | lost | resized
 
 // Checks a file that has recovered bytes, and that the journal doesn't know to be placed.
 pub fn Destination.check_copy(self, path: Str, file: File) -> CopyState {
+  // A copy is only lost if the disk says that there's none, and never because of an error.
+  claim if succeeds and result is :lost {
+    any io.Folder.stat(_, name) returned none { name == copy_path(path) }
+  }
+
   if @top.stat(copy_path(path)) is some(stat) {
     return if stat.size == file.version.length { :intact } else { :resized }
   }

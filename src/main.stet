@@ -42,6 +42,19 @@ table Ending | exit_code: u8 {
 
 const map_name = "missing.txt"
 
+// A file only starts over before the run has copied anything, and only if it has no recovered byte
+// to lose or its copy was just found to be gone.
+claim before Plan.apply(_, event) {
+  if event is :started_over(_) { Destination.write never called }
+}
+
+claim before Plan.apply(plan, event) {
+  if event is :started_over(id) and plan.catalog.entries.get(id) is some(entry) {
+    (every at: Int { not entry.has_recovered(at) })
+      or (last Destination.check_copy(_, path, _) returned :lost and path == entry.path)
+  }
+}
+
 // Why a run can't start.
 data Refusal { message: Text }
 
