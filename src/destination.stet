@@ -43,6 +43,31 @@ pub fn Destination.write(edit self, path: Str, file: File, span: Span, bytes: [u
   // Only missing bytes are ever written.
   require file.coverage.gap_at(span) is not none, bytes.size == span.size()
 
+  // A copy that has recovered bytes is never made anew, and changes only within the span.
+  claim before Destination.create(_, name, _) {
+    name == copy_path(path) and not file.coverage.has_any_recovered()
+  }
+
+  claim before io.Folder.open_to_write(_, name) { name == copy_path(path) }
+  claim before io.File.write_at(_, at, written) { at == span.start and written == bytes }
+  claim never uses files except [
+    files.read,
+    Destination.create,
+    io.Folder.open_to_write,
+    io.File.write_at,
+    keep_time,
+  ]
+
+  // The bytes are written, unless they were read back from there, and the next sync covers them.
+  claim if succeeds {
+    io.File.write_at returned _ or any io.File.read_exact(_, at, _) returned some(there) {
+      at == span.start and there == bytes
+    }
+  }
+
+  claim if succeeds { @unsynced.has(copy_path(path)) }
+  claim every name in old @unsynced { @unsynced.has(name) }
+
   name = copy_path(path)
   target = if file.coverage.has_any_recovered() {
     @top.open_to_write(name, create: false)
@@ -78,6 +103,14 @@ fn keep_time(target: io.File, version: Version) {
 }
 
 pub fn Destination.sync(edit self) {
+  claim every name in old @unsynced {
+    if succeeds {
+      any io.Folder.sync_all(_, names) returned _ { names.has(name) }
+    }
+  }
+
+  claim if fails { identical(@unsynced, old @unsynced) }
+
   if @unsynced.is_empty() { return }
 
   names = @unsynced.keys()

@@ -67,10 +67,22 @@ pub fn Journal.open(destination: Path) -> (Journal, Catalog) {
   (Journal { log }, catalog)
 }
 
-pub fn Journal.add(edit self, take event: Event) { @unsaved.push(event) }
+pub fn Journal.add(edit self, take event: Event) {
+  claim @unsaved == old @unsaved + [event]
+
+  @unsaved.push(event)
+}
 
 // Makes the events that were added durable.
 pub fn Journal.save(edit self) {
+  claim if succeeds and not (old @unsaved).is_empty() {
+    any wal.BlockingLog.append(_, record) returned _ {
+      record == bytes.encode(Batch { events: old @unsaved })
+    }
+  }
+
+  claim @unsaved == if succeeds { [] } else { old @unsaved }
+
   if @unsaved.is_empty() { return }
   @log.append(bytes.encode(Batch { events: @unsaved }))
   @unsaved.clear()

@@ -4,6 +4,7 @@ import error
 import io
 import ./destination { Destination }
 import ./drive { Drive }
+import ./events { Attempt }
 import ./interrupt { Interrupt }
 import ./journal { Journal }
 import ./plan { Plan }
@@ -54,6 +55,32 @@ claim before Plan.apply(plan, event) {
       or (last Destination.check_copy(_, path, _) returned :lost and path == entry.path)
   }
 }
+
+// A read only counts as good once that span has been written to that file's copy.
+claim before Plan.apply(plan, event) {
+  if event is :tried(Attempt { job, outcome: :copied, .. }) {
+    last Destination.write(_, path, _, span, _) returned _
+      and plan.catalog.entries.get(job.entry) is some(entry)
+      and path == entry.path
+      and job.task == :read(span)
+  }
+}
+
+// The journal is only saved once all that was written is synced.
+claim before Journal.save {
+  after Destination.write returned _ { Destination.sync returned _ }
+}
+
+// Nothing moves to the tree until the journal has saved every attempt.
+claim before Destination.place {
+  after Journal.add(_, event) returned _ {
+    if event is :tried(_) { Journal.save returned _ }
+  }
+}
+
+// The plan and the journal only get events together.
+claim never uses Plan.apply except [Session.note]
+claim never uses Journal.add except [Session.note]
 
 // Why a run can't start.
 data Refusal { message: Text }

@@ -36,6 +36,8 @@ pub fn Session.new(
 }
 
 fn Session.note(edit self, take event: Event) {
+  claim Plan.apply(event: event) returned _ and Journal.add(event: event) called
+
   @plan.apply(event) catch _ { panic("a run's own events follow from its plan") }
   id = catalog.subject(event)
   if @plan.catalog.entries[id].is_ready_to_place() { @to_place.add(id) }
