@@ -71,12 +71,11 @@ claim before Journal.save {
   after Destination.write returned _ { Destination.sync returned _ }
 }
 
-// Nothing moves to the tree until the journal has saved every attempt.
-claim before Destination.place {
-  after Journal.add(_, event) returned _ {
-    if event is :tried(_) { Journal.save returned _ }
-  }
-}
+// Nothing moves to the tree except just after the journal has saved every attempt.
+claim never uses Destination.place except [Session.save]
+
+// Nothing is written to a copy but the answer to a read.
+claim never uses Destination.write except [Session.attempt]
 
 // The plan and the journal only get events together.
 claim never uses Plan.apply except [Session.note]

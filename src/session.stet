@@ -1,6 +1,6 @@
 // One run: asks the drive for what the plan wants next, and keeps what comes back.
 import system
-import ./catalog { File }
+import ./catalog { Catalog, File }
 import ./coverage { Span }
 import ./destination { Destination }
 import ./drive { Drive }
@@ -35,7 +35,18 @@ pub fn Session.new(
   Session { plan, journal, destination, saved_at: Clock.monotonic() }
 }
 
+// Every entry has the path that it had, and every file is the same version.
+spec fn has_same_files(before: Catalog, after: Catalog) -> Bool {
+  before.entries.size <= after.entries.size and every id, entry in before.entries {
+    after.entries[id].path == entry.path
+      and if entry.content is :file(was) {
+        after.entries[id].content is :file(now) and now.version == was.version
+      }
+  }
+}
+
 fn Session.note(edit self, take event: Event) {
+  claim if event is not :started_over(_) { has_same_files(old @plan.catalog, @plan.catalog) }
   claim Plan.apply(event: event) returned _ and Journal.add(event: event) called
 
   @plan.apply(event) catch _ { panic("a run's own events follow from its plan") }
@@ -47,6 +58,8 @@ fn Session.note(edit self, take event: Event) {
 // The journal may only speak of bytes that are already safe, and a file may only be placed once
 // the journal knows that it's whole.
 fn Session.save(edit self) {
+  claim before Destination.place { Journal.save returned _ and Journal.add never called }
+
   @destination.sync()
   @journal.save()
   @place_ready_entries()
@@ -54,11 +67,15 @@ fn Session.save(edit self) {
 }
 
 fn Session.place_ready_entries(edit self) {
+  claim has_same_files(old @plan.catalog, @plan.catalog)
+
   if @to_place.is_empty() { return }
 
   ids = @to_place.keys()
   @to_place.clear()
   for i, refusal in @destination.place(ids.map(id => @plan.catalog.entries[id])) {
+    invariant has_same_files(old @plan.catalog, @plan.catalog)
+
     if refusal is some(e) {
       say("can't move {report.name_of(@plan.catalog.entries[ids[i]])} to the rescued tree: {e}")
     } else {
@@ -187,9 +204,20 @@ fn Session.attempt(
   at: Moment,
   edit interrupt: Interrupt,
 ) -> Outcome {
+  // What's written is the reader's latest answer, to a request for that span of that file.
+  claim before Destination.write(_, path, file, span, bytes) {
+    last Drive.send(_, request) returned _
+      and request == :read(path, file.version, span)
+      and last Drive.next_reply returned :bytes(answer)
+      and answer == bytes
+  }
+
+  spec asked = @plan.catalog
   drive.send(@request_for(job))
   var is_open = false
   loop {
+    invariant has_same_files(asked, @plan.catalog)
+
     reply = drive.next_reply(() => {
       @note_stall(job, at)
       not interrupt.has_come()
@@ -211,6 +239,8 @@ fn Session.attempt(
 // A read that stalls may freeze the machine, or make the user pull the plug. This keeps the next
 // run from walking straight back into it.
 fn Session.note_stall(edit self, job: Job, at: Moment) {
+  claim has_same_files(old @plan.catalog, @plan.catalog)
+
   if @plan.catalog.stalled is not none { return }
   @note(:stalled(job, at))
   @save()
