@@ -74,6 +74,10 @@ claim before Journal.save {
 // Nothing moves to the tree except just after the journal has saved every attempt.
 claim never uses Destination.place except [Session.save]
 
+// The drive is only asked for the plan's jobs, and whether it's still there.
+claim never uses Drive.send except [Session.attempt, Drive.probe]
+claim never uses Session.attempt except [Session.work]
+
 // Nothing is written to a copy but the answer to a read.
 claim never uses Destination.write except [Session.attempt]
 

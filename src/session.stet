@@ -137,9 +137,31 @@ pub fn Session.finish(edit self) {
 
 pub type Halt = nothing_left | interrupted | drive_gone(Trouble)
 
+spec fn is_each_attempt_kept() -> Bool {
+  after Session.attempt(_, _, job, _, _) returned outcome {
+    any Session.record(_, attempt) returned _ { attempt.job == job and attempt.outcome == outcome }
+  }
+    and after Session.record(_, attempt) returned _ {
+      attempt.outcome.trouble() is none or Journal.save returned _
+    }
+}
+
 pub fn Session.work(edit self, edit drive: Drive, tries: Int, edit interrupt: Interrupt) -> Halt {
+  // It tries just what the plan chooses, and only says that nothing is left when the plan does.
+  claim before Plan.next(_, limit) { limit == tries }
+  claim before Session.attempt(_, _, job, _, _) {
+    last Plan.next returned some(chosen) and chosen == job
+  }
+
+  claim if succeeds and result is :nothing_left { last Plan.next returned none }
+
+  // Each outcome is recorded before the next job is chosen, and a failure is saved by then.
+  claim before Plan.next { is_each_attempt_kept() }
+
   var round = 0, reported_at = Clock.monotonic()
   while @plan.next(tries) is some(job) {
+    invariant is_each_attempt_kept()
+
     if interrupt.has_come() { return :interrupted }
     if job.round > round {
       round = job.round
@@ -175,6 +197,8 @@ pub fn Session.work(edit self, edit drive: Drive, tries: Int, edit interrupt: In
 }
 
 fn Session.record(edit self, attempt: Attempt) {
+  claim Session.note(event: :tried(attempt)) called
+
   job = attempt.job
   skip = if attempt.outcome is :unreadable(_) { @plan.skip_after(job) } else { none }
   @note(:tried(attempt))
@@ -204,6 +228,14 @@ fn Session.attempt(
   at: Moment,
   edit interrupt: Interrupt,
 ) -> Outcome {
+  // The drive is asked once, and a read is of just the job's span.
+  claim Drive.send.calls.size <= 1
+  claim before Drive.send(_, request) {
+    if request is :read(path, _, span) {
+      job.task == :read(span) and (old @plan.catalog.entries).get(job.entry)?.path == path
+    }
+  }
+
   // What's written is the reader's latest answer, to a request for that span of that file.
   claim before Destination.write(_, path, file, span, bytes) {
     last Drive.send(_, request) returned _
@@ -240,6 +272,16 @@ fn Session.attempt(
 // run from walking straight back into it.
 fn Session.note_stall(edit self, job: Job, at: Moment) {
   claim has_same_files(old @plan.catalog, @plan.catalog)
+
+  claim if succeeds and (old @plan.catalog.stalled) is none {
+    Journal.add(event: :stalled(job, at)) called
+  }
+
+  claim if succeeds {
+    after Session.note(_, event) returned _ {
+      event is not :stalled(_, _) or Journal.save returned _
+    }
+  }
 
   if @plan.catalog.stalled is not none { return }
   @note(:stalled(job, at))
