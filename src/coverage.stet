@@ -78,7 +78,7 @@ pub fn Coverage.new(length: Size) -> Coverage {
 
 pub data Tally { recovered: Size, missing: Size }
 
-spec fn recovered_size(stretches: [Stretch]) -> Int {
+pub spec fn recovered_size(stretches: [Stretch]) -> Int {
   stretches.sum(each => if each.status is :recovered { each.span.end - each.span.start } else { 0 })
 }
 

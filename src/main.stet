@@ -152,6 +152,14 @@ fn rescue(source: Path, to: Path, options: Options, edit interrupt: Interrupt) -
 }
 
 fn conclude(plan: Plan, to: Path, halt: Halt, tries: Int) -> Ending {
+  claim before io.save(_, text) { text == report.map(plan.catalog).bytes }
+
+  // It only exits with 0 if everything that was found is whole and in the tree.
+  claim if succeeds {
+    (result is :complete)
+      == (halt is :nothing_left and every entry in plan.catalog.entries { report.is_done(entry) })
+  }
+
   io.save("{to}/missing.txt", report.map(plan.catalog))
   totals = Totals.of(plan.catalog.entries)
   Console.print(totals.summary().trim_end())

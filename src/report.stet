@@ -1,7 +1,7 @@
 // The words for the map of missing bytes, and for the history of attempts.
 import system
 import ./catalog { Catalog, Entry, File }
-import ./coverage { Gap, Span }
+import ./coverage { Gap, Span, Stretch }
 import ./destination
 import ./events { Attempt, EntryId, Event, Job }
 
@@ -36,7 +36,20 @@ pub data Totals {
   missing_bytes: i128 = 0,
 }
 
+// Nothing of it is left to rescue.
+pub spec fn is_done(entry: Entry) -> Bool {
+  match entry.content {
+    :file(file) => entry.is_placed
+      and every at in 0..file.version.length { entry.has_recovered(at) }
+    :folder(is_listed) => entry.is_placed and is_listed
+    :unknown(_) => false
+    :link(_) | :special => true
+  }
+}
+
 pub fn Totals.of(entries: [Entry]) -> Totals {
+  claim result.is_complete() == every entry in entries { is_done(entry) }
+
   var totals = Totals {}
   for entry in entries {
     if entry.is_ready_to_place() { totals.unplaced += 1 }
@@ -95,7 +108,25 @@ fn gap_words(gap: Gap) -> Text {
   if gap.failures == 0 { "not read yet" } else { gap.failures.with_noun("failure", "failures") }
 }
 
+spec fn describes(line: Text, stretch: Stretch) -> Bool {
+  Span { start, end } = stretch.span
+  match stretch.status {
+    :recovered => line == "recovered {start}..{end}"
+    :missing(gap) => line == "missing {start}..{end} ({gap_words(gap)})"
+  }
+}
+
 fn file_lines(entry: Entry, file: File) -> List<Text> {
+  spec stretches = file.coverage.stretches
+  spec recovered = coverage.recovered_size(stretches)
+  spec length = file.version.length
+  spec first_range = if file.coverage.has_any_recovered() { 2 } else { 1 }
+
+  // The sum comes first, and after any copy's name, there's one line for each stretch, in order.
+  claim result.size == first_range + stretches.size
+  claim result[0] == "length {length} = {recovered} recovered + {length - recovered} missing"
+  claim every i, stretch in stretches { describes(result[first_range + i], stretch) }
+
   tally = file.coverage.tally()
   var lines: List<Text> = [
     "length {file.coverage.length} = {tally.recovered} recovered + {tally.missing} missing",
@@ -113,6 +144,11 @@ fn file_lines(entry: Entry, file: File) -> List<Text> {
 
 // Returns none for an entry that's fully rescued.
 fn section(entry: Entry) -> Text? {
+  claim if not entry.is_placed { result is not none }
+  claim if result is some(text) and entry.content is :file(file) {
+    every line in file_lines(entry, file) { text.contains("  {line}\n") }
+  }
+
   var (heading, lines): (Str, List<Text>) = match entry.content {
     :file(_) | :folder(true) if entry.is_placed => return none
     :file(file) if file.coverage.is_whole() => ("not moved", file_lines(entry, file))
@@ -129,12 +165,27 @@ fn section(entry: Entry) -> Text? {
 }
 
 pub fn map(catalog: Catalog) -> Text {
+  claim every entry in catalog.entries {
+    if section(entry) is some(text) { result.contains(text) }
+  }
+
   var text = if catalog.source is some(source) { "Rescue of {quoted(source)}\n" } else { "" }
   text.add(Totals.of(catalog.entries).summary())
 
   var sections = catalog.entries.filter_map(entry => (entry.path[..], try section(entry)))
   sections.sort_by(((path, _)) => path)
-  for (_, each) in sections { text.add(each) }
+  prove every entry in catalog.entries {
+    if section(entry) is some(wanted) {
+      any listed in sections { listed.1 == wanted }
+    }
+  }
+
+  for i, (_, each) in sections {
+    invariant every done in 0..i { text.contains(sections[done].1) }
+
+    text.add(each)
+  }
+
   text
 }
 

@@ -1,3 +1,4 @@
+import ./maps { section_in }
 import ./samples { file_of, found, reading, tried }
 
 fn catalog_after(events: [Event]) -> Catalog {
@@ -52,6 +53,53 @@ test "the map accounts for everything that isn't in the rescued tree" {
       last trouble: no answer in time
 
     """
+}
+
+type Offset = Int where 0 <= it <= 12
+type Happening = good_read | failed_read | skip
+data Change { is_first_file: Bool, start: Offset, size: Offset, what: Happening }
+
+test "the map gives each byte's fate, whatever has happened" (
+  lengths: [Offset; 2],
+  changes: List<Change>,
+) {
+  names = ["b", "a"]
+  var catalog = catalog_after([found(0, names)])
+  var failures = List<List<Int?>>()  // for each byte of each file, until it's recovered
+  for i, length in lengths {
+    catalog.apply(tried(i + 1, :inspect, :inspected(file_of(length))))
+    failures.push(List.filled(length, some(0)))
+  }
+
+  for change in changes {
+    i = if change.is_first_file { 0 } else { 1 }
+    if lengths[i] == 0 { continue }
+    start = change.start % lengths[i]
+    end = min(start + 1 + change.size / 3, lengths[i])
+    event: Event = match change.what {
+      :good_read => tried(i + 1, reading(start, end), :copied)
+      :failed_read => tried(i + 1, reading(start, end), :unreadable(:hung))
+      :skip => :skipped(i + 1, Span { start, end })
+    }
+
+    catalog.apply(event) catch _ { continue }
+    for edit count in failures[i][start..end] {
+      if change.what is :good_read { count = none }
+      if change.what is :failed_read { count = count.map(n => n + 1) }
+    }
+  }
+
+  text = map(catalog)
+  for i, name in names {
+    section = section_in(text, name) else panic("the map leaves out {name}")
+    expect section.ranges.flat_map(each => List.filled(each.end - each.start, each.failures))
+      == failures[i]
+    is_whole = failures[i].all(count => count is none)
+    expect section.heading == if is_whole { "not moved" } else { "incomplete" }
+  }
+
+  missing = failures.sum(file => file.count(count => count is not none))
+  expect text.contains("Bytes: {lengths.sum() - missing} recovered, {missing} missing.")
 }
 
 test "absurd lengths still add up" {
