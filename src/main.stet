@@ -1,6 +1,7 @@
 // The command line, and the checks before a run starts.
 import cli
 import error
+import exec
 import io
 import ./destination { Destination }
 import ./drive { Drive }
@@ -85,6 +86,21 @@ claim never uses Destination.write except [Session.attempt]
 claim never uses Plan.apply except [Session.note]
 claim never uses Journal.add except [Session.note]
 
+// Apart from starting a reader, only these may change a file. The limits in package.stet keep them
+// inside the destination.
+claim never uses files except [
+  files.read,
+  exec.start,
+  prepare_destination,
+  Journal.open,
+  Journal.save,
+  Destination.open,
+  Destination.write,
+  Destination.sync,
+  Destination.place,
+  conclude,
+]
+
 // Why a run can't start.
 data Refusal { message: Text }
 
@@ -134,6 +150,9 @@ fn open_session(
 }
 
 fn rescue(source: Path, to: Path, options: Options, edit interrupt: Interrupt) -> Ending {
+  // Nothing is created until a reader has seen that the source and the destination are apart.
+  claim before open_session { Drive.probe returned _ }
+
   priorities = if options.priorities is some(file) {
     read_priorities(file.path())
   } else {
@@ -225,6 +244,10 @@ fn show(to: Path, print: fn(Path) fails error.Error) -> u8 {
 }
 
 fn serve(source: Path, to: Path) -> u8 {
+  // The process that touches the drive only reads.
+  claim never uses files except [files.read]
+  claim never uses programs
+
   reader.each_request(request => reader.answer(source, to, request, reader.send)) catch _ {
     return Ending.stopped.exit_code  // The rescue has gone, so there's nobody to tell.
   }

@@ -37,11 +37,23 @@ def memory(pid, address, size):
         return os.pread(file.fileno(), size, address)
 
 
+def describe_drive():
+    """Leaves out access times, which Linux sets unless the drive is mounted read-only."""
+    found = {}
+    for folder, _, names in os.walk("drive"):
+        for path in [folder] + [f"{folder}/{name}" for name in names]:
+            stat = os.lstat(path)
+            contents = None if path == folder else read(path)
+            found[path] = (stat.st_ino, stat.st_mode, stat.st_mtime_ns, stat.st_ctime_ns, contents)
+    return found
+
+
 class Run:
     """`faults` lists (path, offset, "fail" or "hang"). A folder's offset is None."""
 
     def __init__(self, options, faults, signal_at_hang=None):
         self.faults, self.reads, self.stuck, self.touched_by_parent = faults, [], [], []
+        before = describe_drive()
         ours, theirs = socket.socketpair()
         command = [os.environ["PROGRAM"], "run", "drive", "--to", "to"] + options.split()
         try:
@@ -71,6 +83,7 @@ class Run:
         for pid in self.stuck:
             os.waitpid(pid, WAIT_ALL)
         assert not self.touched_by_parent, self.touched_by_parent
+        assert describe_drive() == before, "the source was changed"
 
     def answer(self, listener):
         notice = bytearray(80)
