@@ -3,6 +3,7 @@ import tasks
 import server/scenarios { CommandResult, power_loss, read_file, read_file_bytes, remove_file }
 import server/scenarios { run_command, set_disk_fault, start_command, wait, write_file }
 import ./machine { block, on_machine, pattern, run_rescue }
+import ./maps { section_in }
 
 const map_size = 100_000
 
@@ -349,5 +350,112 @@ test "the map can be seen during a run, and afterward without the drive" with sc
     expect process.wait_for_exit(1m) == 1
     move("drive", "away")
     expect read_file("to/missing.txt") == run_command("map to").stdout
+  })
+}
+
+table Victim | path: Str        | size: Size {
+  minutes    | "atas/junho.txt" | 3 * block
+  picture    | "mapas/rua.png"  | 49 * block + 5
+  twin       | "rua.png"        | 49 * block + 5
+}
+
+// No two files have the same byte at any place.
+fn Victim.contents(self) -> List<u8> { copy pattern(@size + Int(self))[Int(self)..] }
+
+type BlockNumber = Int where 0 <= it < 50
+type Fault = bad_block(Victim, BlockNumber) | wont_open(Victim) | wont_inspect(Victim) | wont_list
+type Faults = List<(Fault, Bool)> where it.size <= 4  // It hangs if the Bool is true.
+type Cut = finished | ctrl_c | killed | power_cut
+type FewTries = Int where 1 <= it <= 4
+data Visit { faults: Faults, tries: FewTries, cut: Cut, seconds: BlockNumber }
+type Visits = List<Visit> where 1 <= it.size <= 3
+
+fn Fault.words(self) -> Text {
+  match self {
+    :bad_block(victim, number) => "read {victim.path} {number * block % victim.size}"
+    :wont_open(victim) => "open {victim.path}"
+    :wont_inspect(victim) => "inspect {victim.path}"
+    :wont_list => "list mapas"
+  }
+}
+
+fn Visit.carry_out(self) {
+  lines = @faults.map(((fault, hangs)) => "{if hangs { "hang" } else { "fail" }} {fault.words()}")
+  write_file("faults", lines.join("\n"))
+  process = start_command("run drive --to to --timeout 5s --tries {@tries}")
+  if process.wait_for_exit(if @cut is :finished { 10m } else { 1s * (@seconds / 4 + 1) })
+      is some(code) {
+    expect code
+      == if Victim.all.all(victim => read_file_bytes("to/rescued/{victim.path}") is not none) {
+        0
+      } else {
+        1
+      }
+
+    return
+  }
+
+  expect @cut is not :finished
+  if @cut is :killed { process.signal(:kill) }
+  if @cut is :ctrl_c { process.signal(:int) }
+  if @cut is :power_cut { power_loss() } else { expect process.wait_for_exit(2s) is not none }
+}
+
+// Returns the ranges that the map calls recovered, having compared them with the source.
+fn checked_ranges(map: Str, victim: Victim, max_tries: Int) -> List<(Int, Int)> {
+  whole = read_file_bytes("to/rescued/{victim.path}")
+  section = section_in(map, victim.path)
+  if whole is some(bytes) {
+    expect bytes == victim.contents() and section?.heading is none | "not moved"
+    return [(0, victim.size)]
+  }
+
+  listed = section else {
+    expect map.contains("Not fully explored")
+    return []
+  }
+
+  expect listed.heading == "not examined" or listed.length == victim.size
+  expect listed.ranges.all(range => (range.failures else 0) <= max_tries)
+  recovered = listed.ranges.filter(range => range.failures is none)
+  if listed.copy_path is some(path) {
+    (kept, source) = (read_file_bytes("to/{path}") else [], victim.contents())
+    expect path.ends_with(".incomplete") and kept.size == victim.size
+    expect recovered.all(range => kept[range.start..range.end] == source[range.start..range.end])
+  }
+
+  recovered.map(range => (range.start, range.end))
+}
+
+fn source_files() -> List<(Text, List<u8>)> {
+  scenarios.main_host().edit_disk(disk => {
+    disk.files.filter_map((path, bytes) => (Text(try path.strip_prefix("drive/")), bytes)).sorted()
+  })
+}
+
+test "however the drive fails and the runs end, the map is true and nothing is lost" (
+  visits: Visits,
+) with scenarios {
+  set_time_limit(120s)
+  source = Victim.all.map(victim => (Text(victim.path), victim.contents()))
+  paths = source.map(((path, _)) => "drive/{path}")
+  on_machine(main, List.filled_by(paths.size, i => (paths[i][..], source[i].1[..])), () => {
+    var had = List.filled(Victim.all.size, List<(Int, Int)>()), max_tries = 0
+    for visit in visits {
+      visit.carry_out()
+      max_tries = max(max_tries, visit.tries)
+      map = run_command("map to").stdout
+      for i, victim in Victim.all {
+        now = checked_ranges(map, victim, max_tries)
+        expect had[i].all(((start, end)) => now.any(each => each.0 <= start and end <= each.1))
+        had[i] = now
+      }
+
+      expect source_files() == source
+    }
+
+    write_file("faults", "")
+    expect run_rescue("--tries 5").exit_code == 0
+    for (path, contents) in source { expect read_file_bytes("to/rescued/{path}") == contents }
   })
 }
