@@ -8,7 +8,8 @@ import ./reader
 pub const block = 4096
 
 // The machine's file "faults" has a line for each, such as `fail read a.bin 4096`, `hang open
-// a.bin` or `fail list atas`, so that a test can change them between runs.
+// a.bin` or `fail list atas`, so that a test can change them between runs. A time in place of the
+// first word, as in `200 anything`, has the request succeed after that many milliseconds.
 fn fault_for(request: Request) -> (Text, Text)? {
   faults = io.read_text("faults") catch io.Error { reason: :missing, .. } { return none }
   for line in faults.lines() {
@@ -18,6 +19,7 @@ fn fault_for(request: Request) -> (Text, Text)? {
         path == name and span.start <= (at.to_int() else panic("not an offset")) < span.end
       (:read(path, _, _), ["open", name]) => path == name
       (:list(path), ["list", name]) | (:inspect(path), ["inspect", name]) => path == name
+      (_, ["anything"]) => true
       else => false
     }
 
@@ -32,6 +34,11 @@ fn faulty_reader() -> u8 {
   reader.each_request(request => {
     (how, step) =
       fault_for(request) else return reader.answer("{source}", "{to}", request, reader.send)
+
+    if how.to_int() is some(delay) {
+      _ = tasks.sleep(Duration.from_ms(delay))
+      return reader.answer("{source}", "{to}", request, reader.send)
+    }
 
     if step == "read" { reader.send(:opened) }
     if how == "hang" { _ = tasks.sleep(24h) }

@@ -122,6 +122,47 @@ test "a read that was hanging when the power went is remembered" with scenarios 
     expect result.stderr
       == "rescue: couldn't read \"mapa.png\" 0..100000: the run ended while waiting for it\n"
     expect result.stdout.starts_with("Files: 2 whole, 1 incomplete.")
+    expect run_command("map to").stdout.contains("missing 0..100000 (1 failure)")
+  })
+}
+
+test "a listing that was hanging when the power went waits for the next round" with scenarios {
+  with_drive(() => {
+    write_file("faults", "hang list atas")
+    _ = start_command("run drive --to to")
+    wait(5s)
+    power_loss()
+
+    write_file("faults", "")
+    expect run_rescue("--tries 1").exit_code == 1
+    expect run_command("map to").stdout.contains("not fully listed \"atas\"")
+    expect run_rescue("--tries 2").exit_code == 0
+    expect_all_rescued()
+  })
+}
+
+test "a slow read that succeeds is saved at once" with scenarios {
+  with_drive(() => {
+    write_file("faults", "500 read mapa.png 0\nhang inspect vazio")
+    _ = start_command("run drive --to to")
+    wait(650ms)
+    power_loss()
+
+    write_file("faults", "fail open mapa.png")
+    expect run_rescue() is CommandResult { exit_code: 0, stderr: "", .. }
+    expect_all_rescued()
+  })
+}
+
+test "a power cut forgets only the last second of quick successes" with scenarios {
+  with_drive(() => {
+    for i in 0..20 { write_file("drive/{i}", "x") }
+    write_file("faults", "200 anything")
+    _ = start_command("run drive --to to")
+    attempts = each(10..15)
+    wait(200ms * (1 + attempts) + 100ms)  // The first request only asks if the drive is there.
+    power_loss()
+    expect attempts - 5 <= run_command("history to").stdout.count(": ok") <= attempts
   })
 }
 
@@ -146,6 +187,7 @@ test "a copy never mixes two versions of a file" with scenarios {
     write_file("drive/mapa.png", List.filled(map_size, u8(7)))
     expect run_rescue().stderr.contains("it has changed since it was first seen")
     expect copy_of("mapa.png") == before
+    expect run_command("map to").stdout.contains("missing 69632..73728 (3 failures)")
 
     remove_file("to/{destination.copy_path("mapa.png")}")
     expect run_rescue().exit_code == 0
@@ -334,6 +376,46 @@ test "the history has every run's attempts, in the order of the priorities" with
       round 2: read "mapa.png" 0..65536: ok
       round 2: read "mapa.png" 65536..100000: Input/output error
       """
+  })
+}
+
+test "a run jumps past a failure, and reads what it skipped last" with scenarios {
+  with_drive(() => {
+    write_file("drive/mapa.png", pattern(200_000))
+    write_file("faults", "fail read mapa.png 0")
+    _ = run_rescue("--tries 2")
+    history = run_command("history to").stdout
+    reads = history.lines().filter_map(line => {
+      Text((try line.cut_text("round 2: read \"mapa.png\" ").1).cut(':').0)
+    })
+
+    expect history.contains("skip \"mapa.png\" 65536..131072")
+    expect reads == ["0..65536", "131072..196608", "196608..200000", "65536..131072"]
+  })
+}
+
+test "what has been moved out of the tree isn't read again" with scenarios {
+  with_drive(() => {
+    expect run_rescue().exit_code == 0
+    move("to/rescued", "handed_on")
+    expect run_rescue("--tries 9") is CommandResult { exit_code: 0, stderr: "", .. }
+    expect read_file_bytes("to/rescued/mapa.png") is none
+  })
+}
+
+test "a whole file whose name is taken waits in incomplete/, and isn't called rescued"
+    with scenarios {
+  with_drive(() => {
+    rescue_all_but_a_block()
+    write_file("to/rescued/mapa.png", "mended by hand")
+    expect run_rescue().exit_code == 1 and copy_of("mapa.png") == pattern(map_size)
+    expect read_file("to/rescued/mapa.png") == "mended by hand"
+    expect run_command("map to").stdout.contains("not moved \"mapa.png\"")
+
+    remove_file("to/rescued/mapa.png")
+    write_file("faults", "fail open mapa.png")
+    expect run_rescue().exit_code == 0
+    expect_all_rescued()
   })
 }
 
