@@ -93,6 +93,23 @@ test "a copy that someone removed or cut short is noticed" {
   expect to.check_copy("a", file) == :lost
 }
 
+test "another file in the tree doesn't pass for a copy that's gone" {
+  var to = new_destination(), file = new_file(6)
+  is_whole = each(true, false)
+  to.recover("a", edit file, 0, if is_whole { "abcdef" } else { "abc" })
+  to.top.remove(copy_path("a"))
+  to.top.save("rescued/a", if is_whole { "short" } else { "mended" })
+  expect to.check_copy("a", file) == :lost
+}
+
+test "a damaged timestamp doesn't cost a file its bytes" {
+  var to = new_destination(), file = new_file(3)
+  file.version.modified_nanos = each(-1, 0, 1_000_000_000)
+  file.version.modified_seconds = each(Int.min_value(), -1, Int.max_value())
+  to.recover("a", edit file, 0, "abc")
+  expect to.top.read_text(copy_path("a")) == "abc"
+}
+
 test "bytes that are written again after a failed sync are really saved" {
   var to = new_destination(), file = new_file(8192)
   (first, second) = ("a".repeat(4096), "b".repeat(4096))

@@ -28,6 +28,16 @@ test "a journal that makes no sense is refused" {
   expect Journal.open("to") fails error.Error { cause: :damaged, .. }
 }
 
+fn append_nonsense() {
+  var (journal, _) = Journal.open("to")
+  journal.log.append("not a batch")
+}
+
+test "a record that can't be decoded isn't passed over" {
+  append_nonsense()
+  expect Journal.open("to") fails error.Error { cause: :damaged, .. }
+}
+
 test "only one run at a time has the journal" {
   first = Journal.open("to")
   expect Journal.open("to") fails error.Error { cause: :busy, .. }

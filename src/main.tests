@@ -351,6 +351,19 @@ test "a full destination stops the run, and isn't blamed on the drive" with scen
   })
 }
 
+test "what was read before the destination filled up is kept" with scenarios {
+  with_drive(() => {
+    write_file("wishes", "/atas")
+    scenarios.main_host().edit_disk(disk => disk.free_bytes = map_size)
+    expect run_rescue("--priorities wishes").exit_code == 3
+
+    scenarios.main_host().edit_disk(disk => disk.free_bytes = 100 * map_size)
+    write_file("faults", "fail open atas/junho.txt")
+    expect run_rescue().exit_code == 0
+    expect_all_rescued()
+  })
+}
+
 test "the history has every run's attempts, in the order of the priorities" with scenarios {
   with_drive(() => {
     write_file("wishes", "*.PNG\nfotos")

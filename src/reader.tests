@@ -41,6 +41,18 @@ test "a file that has changed gives no bytes" {
   expect read_middle(version) == [:opened, :failed(:changed)]
 }
 
+test "a file that ends before its stated length gives no bytes" {
+  version = version_of("b.txt")
+  Disk.read_at.answer_next(:ok(0))
+  expect read_middle(version) == [:opened, :failed(:error("it ends before its stated length"))]
+}
+
+test "whatever the disk does, a read gives the right bytes or none" {
+  version = version_of("b.txt")
+  got = simulate(() => read_middle(version))
+  expect got == [:opened, :bytes("234".bytes)] or got is [:failed(_)] | [:opened, :failed(_)]
+}
+
 test "a failed open is told from a failed read" {
   version = version_of("b.txt")
   Disk.read_at.answer_next(:failed(:other))
