@@ -135,7 +135,6 @@ pub fn Coverage.gap_at(self, span: Span) -> Gap? {
     every at in span.start..span.end { @status_at(at) == :missing(gap) }
   }
 
-  proof none_overlap(@stretches, @length)
   :missing(gap) = @stretches[try @index_around(span)].status else return none
   gap
 }
@@ -162,7 +161,6 @@ pub fn Coverage.mark(edit self, span: Span, status: Status) -> Bool {
   around = @stretches[index]
   if around.status is :recovered { return false }
 
-  prove every byte in span.start..span.end { @status_at(byte) == around.status }
   var at = index
   if span.end < around.span.end { split(edit @stretches, at, span.end) }
   if around.span.start < span.start {

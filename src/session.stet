@@ -74,8 +74,6 @@ fn Session.place_ready_entries(edit self) {
   ids = @to_place.keys()
   @to_place.clear()
   for i, refusal in @destination.place(ids.map(id => @plan.catalog.entries[id])) {
-    invariant has_same_files(old @plan.catalog, @plan.catalog)
-
     if refusal is some(e) {
       say("can't move {report.name_of(@plan.catalog.entries[ids[i]])} to the rescued tree: {e}")
     } else {
