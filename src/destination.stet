@@ -30,6 +30,10 @@ pub fn copy_path(path: Str) -> Text {
 fn tree_path(path: Str) -> Text { "{tree}/{path}" }
 
 pub type Destination { top: io.Folder, unsynced: Set<Text> = Set() }
+  // Only a sync takes a copy off the list of those that need one.
+  claim every method except [sync] {
+    every name in old @unsynced { @unsynced.has(name) }
+  }
 
 pub fn Destination.open(path: Path) -> Destination {
   top = io.Folder.open_to_edit(path)
@@ -66,7 +70,6 @@ pub fn Destination.write(edit self, path: Str, file: File, span: Span, bytes: [u
   }
 
   claim if succeeds { @unsynced.has(copy_path(path)) }
-  claim every name in old @unsynced { @unsynced.has(name) }
 
   name = copy_path(path)
   target = if file.coverage.has_any_recovered() {

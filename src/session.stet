@@ -140,7 +140,7 @@ spec fn is_each_attempt_kept() -> Bool {
     any Session.record(_, attempt) returned _ { attempt.job == job and attempt.outcome == outcome }
   }
     and after Session.record(_, attempt) returned _ {
-      attempt.outcome.trouble() is none or Journal.save returned _
+      attempt.outcome is :inspected(_) | :listed | :copied or Journal.save returned _
     }
 }
 
