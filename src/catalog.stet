@@ -18,6 +18,7 @@ pub data Entry {
   held_until: Size = 0,  // the first round in which it may be tried again
   last_trouble: Trouble? = none,
   is_placed: Bool = false,
+  was_name_taken: Bool = false,
 }
 
 pub fn Entry.file(self) -> read File? {
@@ -137,7 +138,7 @@ pub fn subject(event: Event) -> EntryId {
     :started(_, _) => 0
     :stalled(job, _) => job.entry
     :tried(attempt) => attempt.job.entry
-    :found(id, _) | :skipped(id, _) | :placed(id) | :started_over(id) => id
+    :found(id, _) | :skipped(id, _) | :placed(id) | :started_over(id) | :name_taken(id) => id
   }
 }
 
@@ -205,7 +206,7 @@ spec fn round_after(before: Entry, event: Event) -> Int {
 // Whether the event can happen to the entry as it is.
 pub spec fn Entry.allows(self, event: Event) -> Bool {
   match event {
-    :started(_, _) | :stalled(_, _) => true
+    :started(_, _) | :stalled(_, _) | :name_taken(_) => true
     :tried(attempt) => match (attempt.job.task, attempt.outcome) {
       (_, :unreachable(_)) => true
       (:inspect, :inspected(_)) => @content is :unknown(_)
@@ -286,6 +287,7 @@ pub fn Catalog.apply(edit self, event: Event) {
     :skipped(_, span) => @entries[id].skip(span)
     :placed(_) => @entries[id].place()
     :started_over(_) => @entries[id].start_over()
+    :name_taken(_) => @entries[id].was_name_taken = true
   }
 }
 

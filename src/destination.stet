@@ -135,7 +135,7 @@ fn Destination.renew(self, name: Str) {
 pub type CopyState = intact | lost | resized
 
 // Checks a file that has recovered bytes, and that the journal doesn't know to be placed.
-pub fn Destination.check_copy(self, path: Str, file: File) -> CopyState {
+pub fn Destination.check_copy(self, path: Str, file: File, was_name_taken: Bool) -> CopyState {
   // A copy is only lost if the disk says that there's none, and never because of an error.
   claim if succeeds and result is :lost {
     any io.Folder.stat(_, name) returned none { name == copy_path(path) }
@@ -146,7 +146,16 @@ pub fn Destination.check_copy(self, path: Str, file: File) -> CopyState {
   }
 
   // The last run may have ended between moving it and saying so.
-  if file.coverage.is_whole() and @is_in_tree(path, file) { :intact } else { :lost }
+  if not file.coverage.is_whole() or not @is_in_tree(path, file) { return :lost }
+
+  // Not every disk keeps times, so they only decide if another file is known to have had the name.
+  if was_name_taken and not @has_its_time(path, file.version) { :lost } else { :intact }
+}
+
+fn Destination.has_its_time(self, path: Str, version: Version) -> Bool {
+  modified = (@top.stat(tree_path(path)) else return false).modified
+  modified.seconds == version.modified_seconds
+    and modified.subsecond_nanos == version.modified_nanos
 }
 
 fn Destination.is_in_tree(self, path: Str, file: File) -> Bool {

@@ -53,3 +53,4 @@ pub type Event =
   | skipped(EntryId, Span)
   | placed(EntryId)        // It's now in the rescued tree.
   | started_over(EntryId)  // It has no copy to build on, and is to be examined afresh.
+  | name_taken(EntryId)    // It's whole, but another file has its name in the rescued tree.

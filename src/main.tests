@@ -432,6 +432,26 @@ test "a whole file whose name is taken waits in incomplete/, and isn't called re
   })
 }
 
+test "a file of the same length that took its name never passes for it" with scenarios {
+  with_drive(() => {
+    rescue_all_but_a_block()
+    wait(1m)
+    write_file("to/rescued/mapa.png", List.filled(map_size, u8(7)))
+    expect run_rescue() is CommandResult { exit_code: 1, stderr, .. }
+      and stderr.count("can't move") == 1
+
+    copy_path = "to/{destination.copy_path("mapa.png")}"
+    remove_file(copy_path)
+    expect run_rescue().exit_code == 1 and copy_of("mapa.png") == pattern(map_size)
+
+    // The copy itself is known, if the user moves it there.
+    move("to/incomplete/{copy_path.cut_last('/').1 else ""}", "to/rescued/mapa.png")
+    write_file("faults", "fail open mapa.png")
+    expect run_rescue().exit_code == 0
+    expect_all_rescued()
+  })
+}
+
 test "the map can be seen during a run, and afterward without the drive" with scenarios {
   with_drive(() => {
     expect run_command("map to")

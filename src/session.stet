@@ -51,7 +51,10 @@ fn Session.note(edit self, take event: Event) {
 
   @plan.apply(event) catch _ { panic("a run's own events follow from its plan") }
   id = catalog.subject(event)
-  if @plan.catalog.entries[id].is_ready_to_place() { @to_place.add(id) }
+  if event is not :name_taken(_) and @plan.catalog.entries[id].is_ready_to_place() {
+    @to_place.add(id)
+  }
+
   @journal.add(event)
 }
 
@@ -76,6 +79,7 @@ fn Session.place_ready_entries(edit self) {
   for i, refusal in @destination.place(ids.map(id => @plan.catalog.entries[id])) {
     if refusal is some(e) {
       say("can't move {report.name_of(@plan.catalog.entries[ids[i]])} to the rescued tree: {e}")
+      if e.reason is :exists { @note(:name_taken(ids[i])) }
     } else {
       @note(:placed(ids[i]))
     }
@@ -117,7 +121,7 @@ fn Session.check_copy(edit self, id: EntryId) {
     return
   }
 
-  match @destination.check_copy(entry.path, file) {
+  match @destination.check_copy(entry.path, file, entry.was_name_taken) {
     :intact => {}
     :resized => fail AlteredCopy { path: destination.copy_path(entry.path) }
     :lost => {
