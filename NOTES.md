@@ -8,6 +8,10 @@
   the least important file has had its first try, as the spec's second rule demands.
 - **When is a rescue over?** The spec doesn't say. Each byte gets `--tries` reads in all, counted
   over every run, so running the same command again doesn't wear the drive any further.
+- **Should a run be refused on a drive that's mounted for writing?** Today it isn't, and rule 7 then
+  has two holes. Linux updates the access times of what's read, and Stet seems to have no O_NOATIME.
+  And a destination that's on the same drive, but outside the source folder, is accepted. Mounting
+  the drive read-only, as README.md says to, closes both.
 
 ## Rules that must always hold
 1. Bytes that were recovered are never replaced by a later failed read.
