@@ -180,6 +180,21 @@ test "a copy that was removed is read again, and one that was edited is left alo
   })
 }
 
+test "a copy that's cut short during a run stops it, and is left alone" with scenarios {
+  with_drive(() => {
+    write_file("faults", "hang read mapa.png 70000")
+    process = start_command("run drive --to to")
+    wait(15s)
+    expect copy_of("mapa.png") is not none
+    write_file("to/{destination.copy_path("mapa.png")}", "mended by hand")
+    write_file("faults", "")
+
+    expect process.wait_for_exit(1m) == 3 and read_file_bytes("to/rescued/mapa.png") is none
+    expect copy_of("mapa.png") == "mended by hand".bytes
+    expect refusal("drive --to to").contains("has been altered")
+  })
+}
+
 test "a copy never mixes two versions of a file" with scenarios {
   with_drive(() => {
     rescue_all_but_a_block()
