@@ -93,6 +93,40 @@ test "a copy that someone removed or cut short is noticed" {
   expect to.check_copy("a", file, was_name_taken: false) == :lost
 }
 
+type NewLength = Int where 0 <= it <= 9
+type Meddling = leave_alone | remove | resize(NewLength)
+
+fn Meddling.carry_out(self, name: Str) {
+  top = io.Folder.open_to_edit("to")
+  if not top.exists(name) { return }
+  match self {
+    :leave_alone => {}
+    :remove => top.remove(name)
+    :resize(length) => top.open_to_write(name).resize(length)
+  }
+}
+
+test "whenever a copy is removed or resized, only the original reaches the tree" (
+  meddling: Meddling,
+) {
+  var to = new_destination(), file = new_file(6)
+  starts = each([0, 2, 4], [4, 0, 2], [2, 4, 0])
+  meddled_after = each(0..3)
+  is_placed = {
+    for i, start in starts {
+      to.recover("a", edit file, start, "abcdef"[start..start + 2])
+      if i == meddled_after { meddling.carry_out(copy_path("a")) }
+    }
+
+    to.place([Entry { path: "a", content: :file(file) }]) == [none]
+  } catch io.Error(_) {
+    false
+  }
+
+  expect is_placed == (meddling is :leave_alone | :resize(6))
+  expect Fs.files.get("to/rescued/a") == if is_placed { "abcdef".bytes } else { none }
+}
+
 test "another file in the tree doesn't pass for a copy that's gone" {
   var to = new_destination(), file = new_file(6)
   is_whole = each(true, false)
