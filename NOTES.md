@@ -33,8 +33,9 @@
   row. An empty source is refused at the start too, since it's probably an unmounted drive.
 - A file whose length or time has changed isn't read into its old copy. The next run starts it over
   if it has no copy, so move the copy away to get the new version.
-- An incomplete copy that has been removed is read again. One whose length has changed stops the run
-  from starting. An edit that keeps its length isn't noticed.
+- An incomplete copy that has been removed is read again. One whose length has changed is never
+  written to or moved, and no run starts until it's moved away. A run that's going stops when it next
+  has to write to such a copy. An edit that keeps its length isn't noticed.
 - What's in `rescued/` is never replaced or checked again, so it may be moved away. A whole file
   whose name is taken there, or isn't allowed, stays in `incomplete/`, and the map says "not moved".
   If that copy is then gone, it's read again, unless the file under its name has its length and time.

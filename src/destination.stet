@@ -78,6 +78,8 @@ pub fn Destination.write(edit self, path: Str, file: File, span: Span, bytes: [u
     @create(name, file)
   }
 
+  // Writing on would fill out a copy that someone has cut short, and hide what it has lost.
+  if target.size() != file.version.length { fail target.error(:changed) }
   @unsynced.add(name)
 
   // Zeros that are already there aren't written, or a sparse file could fill the disk.
@@ -212,8 +214,11 @@ fn Destination.move(self, path: Str, file: File, edit changed: Set<Text>) {
     }
 
     changed.add(target)
-  } else if @top.exists(copy_path(path)) or not @is_in_tree(path, file) {
+  } else if @top.stat(copy_path(path)) is some(stat) {
+    if stat.size != file.version.length { fail @top.error(copy_path(path), :changed) }
     @top.rename_new(copy_path(path), target, durable: false)
+  } else if not @is_in_tree(path, file) {
+    fail @top.error(copy_path(path), :missing)
   }
 
   changed.add(parent_of(target))
