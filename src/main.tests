@@ -467,6 +467,24 @@ test "a file of the same length that took its name never passes for it" with sce
   })
 }
 
+test "another file doesn't pass for a copy after a run was killed" with scenarios {
+  with_drive(() => {
+    write_file("faults", "fail open mapa.png\nfail inspect vazio")
+    _ = run_rescue("--tries 1")
+    wait(1m)
+    write_file("to/rescued/mapa.png", List.filled(map_size, u8(7)))
+    write_file("faults", "hang inspect vazio")
+    process = start_command("run drive --to to")
+    wait(5s)
+    process.signal(:kill)
+    expect process.wait_for_exit(1s) is not none and copy_of("mapa.png") == pattern(map_size)
+
+    remove_file("to/{destination.copy_path("mapa.png")}")
+    write_file("faults", "")
+    expect run_rescue().exit_code == 1 and copy_of("mapa.png") == pattern(map_size)
+  })
+}
+
 test "the map can be seen during a run, and afterward without the drive" with scenarios {
   with_drive(() => {
     expect run_command("map to")
