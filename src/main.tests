@@ -447,11 +447,15 @@ test "a whole file whose name is taken waits in incomplete/, and isn't called re
   })
 }
 
+fn take_the_name() {
+  wait(1m)
+  write_file("to/rescued/mapa.png", List.filled(map_size, u8(7)))
+}
+
 test "a file of the same length that took its name never passes for it" with scenarios {
   with_drive(() => {
     rescue_all_but_a_block()
-    wait(1m)
-    write_file("to/rescued/mapa.png", List.filled(map_size, u8(7)))
+    take_the_name()
     expect run_rescue() is CommandResult { exit_code: 1, stderr, .. }
       and stderr.count("can't move") == 1
 
@@ -471,8 +475,7 @@ test "another file doesn't pass for a copy after a run was killed" with scenario
   with_drive(() => {
     write_file("faults", "fail open mapa.png\nfail inspect vazio")
     _ = run_rescue("--tries 1")
-    wait(1m)
-    write_file("to/rescued/mapa.png", List.filled(map_size, u8(7)))
+    take_the_name()
     write_file("faults", "hang inspect vazio")
     process = start_command("run drive --to to")
     wait(5s)
@@ -482,6 +485,21 @@ test "another file doesn't pass for a copy after a run was killed" with scenario
     remove_file("to/{destination.copy_path("mapa.png")}")
     write_file("faults", "")
     expect run_rescue().exit_code == 1 and copy_of("mapa.png") == pattern(map_size)
+  })
+}
+
+test "however a run ends, and whenever its name is taken, only the original counts as rescued"
+    with scenarios {
+  with_drive(() => {
+    rescue_all_but_a_block()
+    is_taken_first = each(true, false)
+    if is_taken_first { take_the_name() }
+    _ = simulate(() => run_rescue())
+    if read_file_bytes("to/rescued/mapa.png") == pattern(map_size) { return }
+    if not is_taken_first { take_the_name() }
+
+    remove_file("to/{destination.copy_path("mapa.png")}")
+    expect run_rescue("--tries 9").exit_code == 1 and copy_of("mapa.png") == pattern(map_size)
   })
 }
 
