@@ -38,7 +38,8 @@
   has to write to such a copy. An edit that keeps its length isn't noticed.
 - What's in `rescued/` is never replaced or checked again, so it may be moved away. A whole file
   whose name is taken there, or isn't allowed, stays in `incomplete/`, and the map says "not moved".
-  If that copy is then gone, it's read again, unless the file under its name has its length and time.
+  If a whole copy is gone before its move is on record, it's read again, unless the file under its
+  name has the length and time that the copy had.
 - A file with no recovered bytes has no copy, and is only in the map.
 - Names that appear in a folder after it has been fully listed aren't noticed.
 - Links, pipes, sockets and devices are listed in the map, aren't followed or copied, and don't

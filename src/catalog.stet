@@ -18,13 +18,16 @@ pub data Entry {
   held_until: Size = 0,  // the first round in which it may be tried again
   last_trouble: Trouble? = none,
   is_placed: Bool = false,
-  was_name_taken: Bool = false,
+  dated: Version? = none,  // what its whole copy looks like, if not like the original
 }
 
 pub fn Entry.file(self) -> read File? {
   :file(file) = @content else return none
   file
 }
+
+// The length and time by which its whole copy is known, once that's in the tree.
+pub fn Entry.copy_version(self) -> Version? { @dated else @file()?.version }
 
 pub spec fn Entry.has_recovered(self, at: Int) -> Bool {
   @content is :file(file) and file.coverage.has_recovered(at)
@@ -138,7 +141,8 @@ pub fn subject(event: Event) -> EntryId {
     :started(_, _) => 0
     :stalled(job, _) => job.entry
     :tried(attempt) => attempt.job.entry
-    :found(id, _) | :skipped(id, _) | :placed(id) | :started_over(id) | :name_taken(id) => id
+    :found(id, _) | :skipped(id, _) | :placed(id) | :started_over(id) => id
+    :name_taken(id) | :dated(id, _) => id
   }
 }
 
@@ -206,7 +210,7 @@ spec fn round_after(before: Entry, event: Event) -> Int {
 // Whether the event can happen to the entry as it is.
 pub spec fn Entry.allows(self, event: Event) -> Bool {
   match event {
-    :started(_, _) | :stalled(_, _) | :name_taken(_) => true
+    :started(_, _) | :stalled(_, _) | :name_taken(_) | :dated(_, _) => true
     :tried(attempt) => match (attempt.job.task, attempt.outcome) {
       (_, :unreachable(_)) => true
       (:inspect, :inspected(_)) => @content is :unknown(_)
@@ -287,7 +291,8 @@ pub fn Catalog.apply(edit self, event: Event) {
     :skipped(_, span) => @entries[id].skip(span)
     :placed(_) => @entries[id].place()
     :started_over(_) => @entries[id].start_over()
-    :name_taken(_) => @entries[id].was_name_taken = true
+    :name_taken(_) => {}
+    :dated(_, version) => @entries[id].dated = version
   }
 }
 

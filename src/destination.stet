@@ -137,32 +137,37 @@ fn Destination.renew(self, name: Str) {
 pub type CopyState = intact | lost | resized
 
 // Checks a file that has recovered bytes, and that the journal doesn't know to be placed.
-pub fn Destination.check_copy(self, path: Str, file: File, was_name_taken: Bool) -> CopyState {
+pub fn Destination.check_copy(self, entry: Entry, file: File) -> CopyState {
   // A copy is only lost if the disk says that there's none, and never because of an error.
   claim if succeeds and result is :lost {
-    any io.Folder.stat(_, name) returned none { name == copy_path(path) }
+    any io.Folder.stat(_, name) returned none { name == copy_path(entry.path) }
   }
 
-  if @top.stat(copy_path(path)) is some(stat) {
+  if @top.stat(copy_path(entry.path)) is some(stat) {
     return if stat.size == file.version.length { :intact } else { :resized }
   }
 
   // The last run may have ended between moving it and saying so.
-  if not file.coverage.is_whole() or not @is_in_tree(path, file) { return :lost }
-
-  // Not every disk keeps times, so they only decide if another file is known to have had the name.
-  if was_name_taken and not @has_its_time(path, file.version) { :lost } else { :intact }
+  if file.coverage.is_whole() and @is_in_tree(entry) { :intact } else { :lost }
 }
 
-fn Destination.has_its_time(self, path: Str, version: Version) -> Bool {
-  modified = (@top.stat(tree_path(path)) else return false).modified
-  modified.seconds == version.modified_seconds
-    and modified.subsecond_nanos == version.modified_nanos
+pub fn Destination.version_of_copy(self, path: Str) -> Version? { @version_at(copy_path(path)) }
+
+// Returns none unless there's a file of that name.
+fn Destination.version_at(self, name: Str) -> Version? {
+  stat = try @top.stat(name)
+  if stat.kind is not :file { return none }
+  Version {
+    length: Size(stat.size),
+    modified_seconds: stat.modified.seconds,
+    modified_nanos: stat.modified.subsecond_nanos,
+  }
 }
 
-fn Destination.is_in_tree(self, path: Str, file: File) -> Bool {
-  stat = @top.stat(tree_path(path)) else return false
-  stat.kind is :file and stat.size == file.version.length
+// Whether the file under its name is its copy. Any empty file will do for an empty one.
+fn Destination.is_in_tree(self, entry: Entry) -> Bool {
+  found = @version_at(tree_path(entry.path)) else return false
+  found == entry.copy_version() or (found.length == 0 and entry.file()?.version.length == 0)
 }
 
 // Puts folders and whole files in the rescued tree, durably, and replaces nothing that's there.
@@ -178,7 +183,7 @@ pub fn Destination.place(self, entries: [Entry]) -> List<io.Error?> {
   var changed = Set.of([Text(copies)])
   for i, entry in entries {
     if refusals[i] is none and entry.file() is some(file) {
-      refusals[i] = refusal_of(() => @move(entry.path, file, edit changed))
+      refusals[i] = refusal_of(() => @move(entry, file, edit changed))
     }
   }
 
@@ -205,20 +210,20 @@ fn Destination.make_folders_for(self, entry: Entry, edit made: Set<Text>) {
 }
 
 // Adds what has to be synced to `changed`.
-fn Destination.move(self, path: Str, file: File, edit changed: Set<Text>) {
-  target = tree_path(path)
+fn Destination.move(self, entry: Entry, file: File, edit changed: Set<Text>) {
+  (name, target) = (copy_path(entry.path), tree_path(entry.path))
   if file.version.length == 0 {
-    if not @is_in_tree(path, file) {
+    if not @is_in_tree(entry) {
       empty = @top.create_new(target, replacing: none, mode: file.permissions | 0o600)
       keep_time(empty, file.version)
     }
 
     changed.add(target)
-  } else if @top.stat(copy_path(path)) is some(stat) {
-    if stat.size != file.version.length { fail @top.error(copy_path(path), :changed) }
-    @top.rename_new(copy_path(path), target, durable: false)
-  } else if not @is_in_tree(path, file) {
-    fail @top.error(copy_path(path), :missing)
+  } else if @top.stat(name) is some(stat) {
+    if stat.size != file.version.length { fail @top.error(name, :changed) }
+    @top.rename_new(name, target, durable: false)
+  } else if not @is_in_tree(entry) {
+    fail @top.error(name, :missing)
   }
 
   changed.add(parent_of(target))

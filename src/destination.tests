@@ -26,6 +26,10 @@ fn Destination.whole(edit self, path: Str, text: Str) -> Entry {
   Entry { path, content: :file(file) }
 }
 
+fn Destination.state_of(self, path: Str, file: File) -> CopyState {
+  @check_copy(Entry { path, content: :file(file) }, file)
+}
+
 test "a copy has its full length from the start, with zeros for what's missing" {
   var to = new_destination(), file = new_file(6)
   to.recover("a/b", edit file, 4, "ef")
@@ -63,7 +67,7 @@ test "placing can be done again after a crash" {
   var to = new_destination()
   entry = to.whole("a", each("", "text"))
   for _ in 0..2 { expect to.place([entry]) == [none] }
-  expect entry.file() is some(file) and to.check_copy("a", file, was_name_taken: false) == :intact
+  expect entry.file() is some(file) and to.check_copy(entry, file) == :intact
 }
 
 test "names that this disk can't tell apart don't replace each other" {
@@ -86,11 +90,11 @@ test "a name that's refused for any reason keeps its copy, and doesn't stop the 
 test "a copy that someone removed or cut short is noticed" {
   var to = new_destination(), file = new_file(6)
   to.recover("a", edit file, 0, "abc")
-  expect to.check_copy("a", file, was_name_taken: false) == :intact
+  expect to.state_of("a", file) == :intact
   to.top.save(copy_path("a"), "abc")
-  expect to.check_copy("a", file, was_name_taken: false) == :resized
+  expect to.state_of("a", file) == :resized
   to.top.remove(copy_path("a"))
-  expect to.check_copy("a", file, was_name_taken: false) == :lost
+  expect to.state_of("a", file) == :lost
 }
 
 type NewLength = Int where 0 <= it <= 9
@@ -133,7 +137,7 @@ test "another file in the tree doesn't pass for a copy that's gone" {
   to.recover("a", edit file, 0, if is_whole { "abcdef" } else { "abc" })
   to.top.remove(copy_path("a"))
   to.top.save("rescued/a", if is_whole { "short" } else { "mended" })
-  expect to.check_copy("a", file, was_name_taken: false) == :lost
+  expect to.state_of("a", file) == :lost
 }
 
 test "a damaged timestamp doesn't cost a file its bytes" {

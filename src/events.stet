@@ -53,4 +53,6 @@ pub type Event =
   | skipped(EntryId, Span)
   | placed(EntryId)        // It's now in the rescued tree.
   | started_over(EntryId)  // It has no copy to build on, and is to be examined afresh.
-  | name_taken(EntryId)    // It's whole, but another file has its name in the rescued tree.
+  | name_taken(EntryId)    // Only older journals have this, and it's ignored.
+  // Its whole copy has this time, as when a disk can't keep the original's.
+  | dated(EntryId, Version)

@@ -53,7 +53,7 @@ claim before Plan.apply(_, event) {
 claim before Plan.apply(plan, event) {
   if event is :started_over(id) and plan.catalog.entries.get(id) is some(entry) {
     (every at: Int { not entry.has_recovered(at) })
-      or (last Destination.check_copy(_, path, _, _) returned :lost and path == entry.path)
+      or (last Destination.check_copy(_, checked, _) returned :lost and checked.path == entry.path)
   }
 }
 

@@ -503,6 +503,29 @@ test "however a run ends, and whenever its name is taken, only the original coun
   })
 }
 
+test "a moved copy is known after a kill, even if the disk gave it another time" with scenarios {
+  with_drive(() => {
+    write_file("faults", "fail open mapa.png\nfail inspect vazio")
+    _ = run_rescue("--tries 1")
+    take_the_name()
+    write_file("faults", "fail inspect vazio")
+    _ = run_rescue("--tries 2")
+    remove_file("to/rescued/mapa.png")
+    write_file("to/{destination.copy_path("mapa.png")}", pattern(map_size))
+
+    write_file("faults", "hang inspect vazio")
+    process = start_command("run drive --to to")
+    wait(200ms)
+    process.signal(:kill)
+    expect process.wait_for_exit(1s) is not none and copy_of("mapa.png") is none
+    expect run_command("map to").stdout.contains("not moved \"mapa.png\"")
+
+    write_file("faults", "fail open mapa.png")
+    expect run_rescue().exit_code == 0
+    expect_all_rescued()
+  })
+}
+
 test "the map can be seen during a run, and afterward without the drive" with scenarios {
   with_drive(() => {
     expect run_command("map to")

@@ -51,10 +51,7 @@ fn Session.note(edit self, take event: Event) {
 
   @plan.apply(event) catch _ { panic("a run's own events follow from its plan") }
   id = catalog.subject(event)
-  if event is not :name_taken(_) and @plan.catalog.entries[id].is_ready_to_place() {
-    @to_place.add(id)
-  }
-
+  if @plan.catalog.entries[id].is_ready_to_place() { @to_place.add(id) }
   @journal.add(event)
 }
 
@@ -64,9 +61,23 @@ fn Session.save(edit self) {
   claim before Destination.place { Journal.save returned _ and Journal.add never called }
 
   @destination.sync()
+  @date_whole_copies()
   @journal.save()
   @place_ready_entries()
   @saved_at = Clock.monotonic()
+}
+
+// A run may end between moving a copy and saying so. The next one can then only tell it from
+// another file of that name by its length and time, so those have to be on record before it moves.
+fn Session.date_whole_copies(edit self) {
+  claim has_same_files(old @plan.catalog, @plan.catalog)
+
+  for id in @to_place.keys() {
+    entry = @plan.catalog.entries[id]
+    expected = entry.copy_version() else continue
+    found = @destination.version_of_copy(entry.path) else continue
+    if found.length == expected.length and found != expected { @note(:dated(id, found)) }
+  }
 }
 
 fn Session.place_ready_entries(edit self) {
@@ -79,7 +90,6 @@ fn Session.place_ready_entries(edit self) {
   for i, refusal in @destination.place(ids.map(id => @plan.catalog.entries[id])) {
     if refusal is some(e) {
       say("can't move {report.name_of(@plan.catalog.entries[ids[i]])} to the rescued tree: {e}")
-      if e.reason is :exists { @note(:name_taken(ids[i])) }
     } else {
       @note(:placed(ids[i]))
     }
@@ -121,7 +131,7 @@ fn Session.check_copy(edit self, id: EntryId) {
     return
   }
 
-  match @destination.check_copy(entry.path, file, entry.was_name_taken) {
+  match @destination.check_copy(entry, file) {
     :intact => {}
     :resized => fail AlteredCopy { path: destination.copy_path(entry.path) }
     :lost => {
