@@ -305,6 +305,21 @@ test "whatever fails while a lost copy is replaced, its zeros never pass for dat
   })
 }
 
+test "missing.txt doesn't describe a lost copy once a new one has its name" with scenarios {
+  with_drive(() => {
+    rescue_all_but_a_block()
+    remove_file("to/{destination.copy_path("mapa.png")}")
+    write_file("faults", "hang read mapa.png 70000")
+    _ = start_command("run drive --to to")
+    wait(15s)
+    power_loss()
+
+    // The first map had this as recovered, and the new copy doesn't have it yet.
+    expect copy_of("mapa.png") is some(kept) and kept[map_size - 1] == 0
+    expect read_file("to/missing.txt") is some(map) and not map.contains("recovered 73728..100000")
+  })
+}
+
 test "Ctrl-C during a hang saves the work and writes the map at once" with scenarios {
   with_drive(() => {
     write_file("faults", "hang read mapa.png 0")
