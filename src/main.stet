@@ -67,6 +67,13 @@ claim before Plan.apply(plan, event) {
   }
 }
 
+// Nothing is copied while the saved map may still describe a copy that has been given up.
+claim before Destination.write { io.save returned _ }
+
+claim before Plan.apply(_, event) {
+  if event is :started_over(_) { io.save never called }
+}
+
 // The journal is only saved once all that was written is synced.
 claim before Journal.save {
   after Destination.write returned _ { Destination.sync returned _ }

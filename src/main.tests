@@ -298,6 +298,12 @@ test "whatever fails while a lost copy is replaced, its zeros never pass for dat
     remove_file("to/{destination.copy_path("mapa.png")}")
     write_file("faults", "fail read mapa.png 0")
     _ = simulate(() => run_rescue("--tries 2"))
+    if copy_of("mapa.png") is some(kept) and read_file("to/missing.txt") is some(map) {
+      for range in section_in(map, "mapa.png")?.ranges else [] {
+        if range.failures is not none { continue }
+        expect kept.slice(range.start, range.end) == pattern(map_size)[range.start..range.end]
+      }
+    }
 
     write_file("faults", "")
     expect run_rescue("--tries 9").exit_code == 0
