@@ -3,6 +3,7 @@ import cli
 import error
 import exec
 import io
+import ./catalog { Catalog }
 import ./destination { Destination }
 import ./drive { Drive }
 import ./events { Attempt }
@@ -105,7 +106,7 @@ claim never uses files except [
   Destination.write,
   Destination.sync,
   Destination.place,
-  conclude,
+  save_map,
 ]
 
 // Why a run can't start.
@@ -172,21 +173,28 @@ fn rescue(source: Path, to: Path, options: Options, edit interrupt: Interrupt) -
   }
 
   var session = open_session(to, real_source, priorities, may_have_moved: options.moved)
+
+  // The last one may describe a copy that's about to be replaced.
+  save_map(session.plan.catalog, to)
   halt = session.work(edit drive, options.tries, edit interrupt)
   session.finish()
   conclude(session.plan, to, halt, options.tries)
 }
 
-fn conclude(plan: Plan, to: Path, halt: Halt, tries: Int) -> Ending {
-  claim before io.save(_, text) { text == report.map(plan.catalog).bytes }
+fn save_map(catalog: Catalog, to: Path) {
+  claim before io.save(_, text) { text == report.map(catalog).bytes }
 
+  io.save("{to}/missing.txt", report.map(catalog))
+}
+
+fn conclude(plan: Plan, to: Path, halt: Halt, tries: Int) -> Ending {
   // It only exits with 0 if everything that was found is whole and in the tree.
   claim if succeeds {
     (result is :complete)
       == (halt is :nothing_left and every entry in plan.catalog.entries { report.is_done(entry) })
   }
 
-  io.save("{to}/missing.txt", report.map(plan.catalog))
+  save_map(plan.catalog, to)
   totals = Totals.of(plan.catalog.entries)
   Console.print(totals.summary().trim_end())
   if not totals.is_complete() {
