@@ -188,6 +188,8 @@ fn save_map(catalog: Catalog, to: Path) {
 }
 
 fn conclude(plan: Plan, to: Path, halt: Halt, tries: Int) -> Ending {
+  claim if succeeds { save_map(catalog: plan.catalog) returned _ }
+
   // It only exits with 0 if everything that was found is whole and in the tree.
   claim if succeeds {
     (result is :complete)

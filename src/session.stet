@@ -58,7 +58,10 @@ fn Session.note(edit self, take event: Event) {
 // The journal may only speak of bytes that are already safe, and a file may only be placed once
 // the journal knows that it's whole.
 fn Session.save(edit self) {
-  claim before Destination.place { Journal.save returned _ and Journal.add never called }
+  claim before Destination.place { Journal.save returned _ }
+  claim before Destination.place {
+    after Journal.add returned _ { Journal.save returned _ }
+  }
 
   @destination.sync()
   @date_whole_copies()
