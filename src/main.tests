@@ -359,6 +359,29 @@ test "a drive that goes away or freezes stops the run, with its tries unspent" w
   })
 }
 
+// Unmounts the drive just after it has answered this many requests, and returns the run's exit
+// code.
+fn run_until_unmounted(requests: Int) -> Int? {
+  write_file("faults", "200 anything")
+  process = start_command("run drive --to to")
+  wait(200ms * requests + 100ms)
+  move("drive", "away")
+  scenarios.main_host().run_function(() => io.make_folders("drive"))
+  code = process.wait_for_exit(1m)
+
+  write_file("faults", "")
+  move("away", "drive")
+  code
+}
+
+test "the empty folder that an unmounted drive leaves isn't taken for the source" with scenarios {
+  with_drive(() => {
+    expect run_until_unmounted(requests: 1) == 3
+    expect run_rescue().exit_code == 0
+    expect_all_rescued()
+  })
+}
+
 test "a source that hangs from the start doesn't hang the command" with scenarios {
   with_drive(() => {
     set_disk_fault(:stalled("drive"))
