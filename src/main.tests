@@ -382,6 +382,16 @@ test "the empty folder that an unmounted drive leaves isn't taken for the source
   })
 }
 
+test "whenever the drive is unmounted, the run stops, and the next one rescues it all"
+    with scenarios {
+  with_drive(() => {
+    // A healthy run makes nine requests: a probe, two listings, four examinations and two reads.
+    expect run_until_unmounted(requests: each(1..9)) == 3
+    expect run_rescue().exit_code == 0
+    expect_all_rescued()
+  })
+}
+
 test "a source that hangs from the start doesn't hang the command" with scenarios {
   with_drive(() => {
     set_disk_fault(:stalled("drive"))
