@@ -51,12 +51,17 @@ fn carry_out(
         fail Trouble.error("it overlaps the destination")
       }
 
-      // A drive that has gone often leaves an empty folder where it was mounted.
-      if next_names(top, is_first: true).is_empty() { fail Trouble.error("it's empty") }
+      check_is_mounted(top)
       :present(io.real_path(source))
     }
     :list(path) => {
-      if path.is_empty() { list(top, progress) } else { list(top.subfolder(path), progress) }
+      if path.is_empty() {
+        check_is_mounted(top)
+        list(top, progress)
+      } else {
+        list(top.subfolder(path), progress)
+      }
+
       :listed
     }
     :inspect(path) => :inspected(inspect(top, path))
@@ -66,6 +71,11 @@ fn carry_out(
       :bytes(read_span(file, version, span))
     }
   }
+}
+
+// A drive that has gone often leaves an empty folder where it was mounted.
+fn check_is_mounted(top: io.Folder) {
+  if next_names(top, is_first: true).is_empty() { fail Trouble.error("it's empty") }
 }
 
 fn next_names(folder: io.Folder, is_first: Bool) -> List<Name> {
