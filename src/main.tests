@@ -111,6 +111,18 @@ fn rescue_all_but_a_block() {
   write_file("faults", "")
 }
 
+test "a journal folder that has been emptied doesn't cost a copy its bytes" with scenarios {
+  with_drive(() => {
+    rescue_all_but_a_block()
+    before = copy_of("mapa.png")
+    for name in ["events.0", "events.1"] { remove_file("to/journal/{name}") }
+    write_file("faults", "fail read mapa.png 0")
+    result = run_rescue()
+    expect copy_of("mapa.png") == before
+    expect result.exit_code == 2 and result.stderr.contains("but no journal")
+  })
+}
+
 test "a read that was hanging when the power went is remembered" with scenarios {
   with_drive(() => {
     write_file("faults", "hang read mapa.png 0")
