@@ -123,6 +123,31 @@ test "a journal folder that has been emptied doesn't cost a copy its bytes" with
   })
 }
 
+fn files_outside_the_journal() -> List<(Text, List<u8>)> {
+  scenarios.main_host().edit_disk(disk => {
+    disk.files.filter_map((path, bytes) => {
+      if path.starts_with("to/journal/") { none } else { (Text(path), bytes) }
+    })
+  })
+}
+
+test "no run changes a rescue's files unless the journal knows of a run" with scenarios {
+  with_drive(() => {
+    copy_path = destination.copy_path("mapa.png")
+    write_file("to/{each("missing.txt", "rescued/mapa.png", copy_path[..])}", "someone's work")
+    match each("none", "another's", "emptied", "unused") {
+      "another's" => write_file("to/journal/janeiro.txt", "dear diary")
+      "emptied" => for name in ["events.0", "events.1"] { write_file("to/journal/{name}", "") }
+      "unused" => scenarios.main_host().run_function(() => { _ = Journal.open("to") })
+      else => {}
+    }
+
+    before = files_outside_the_journal()
+    for _ in 0..2 { expect refusal("drive --to to").contains("but no journal") }
+    expect files_outside_the_journal() == before
+  })
+}
+
 test "a read that was hanging when the power went is remembered" with scenarios {
   with_drive(() => {
     write_file("faults", "hang read mapa.png 0")
