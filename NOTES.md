@@ -48,7 +48,7 @@
   always read and write it. Owners, and folders' times and permissions, aren't kept, so a new
   destination is private to the user.
 - A run is refused if the source and the destination overlap, if another run has the destination, if
-  that has a rescue's names but no journal, or if it's the rescue of another path and `--moved`
-  isn't given.
+  that has a rescue's files but no journal of a run, or if it's the rescue of another path and
+  `--moved` isn't given.
 - In the priorities, blank lines and those that begin with `#` are ignored. They may change from run
   to run. A line that matches nothing is reported at the end.

@@ -124,10 +124,22 @@ fn prepare_destination(to: Path) {
   if not io.exists(to) { io.make_private_folders(to) }
   names = io.list_names(to)
   for name in [destination.tree, destination.copies, map_name] {
-    if names.any(each => each == name) and not journal.exists(to) {
-      fail Refusal { message: "the destination already has {quoted(name)}, but no journal" }
-    }
+    if names.any(each => each == name) and not journal.exists(to) { fail unaccounted_for(name) }
   }
+}
+
+// For a journal that knows of no run. A first run that crashed may have left the folders, but
+// nothing in them, so anything more is someone's work, or all that's left of another rescue.
+fn check_is_unused(to: Path) {
+  if io.exists("{to}/{map_name}") { fail unaccounted_for(map_name) }
+  for name in [destination.tree, destination.copies] {
+    folder: Path = "{to}/{name}"
+    if io.exists(folder) and not io.list_names(folder).is_empty() { fail unaccounted_for(name) }
+  }
+}
+
+fn unaccounted_for(name: Str) -> Refusal {
+  Refusal { message: "the destination already has {quoted(name)}, but no journal of a run" }
 }
 
 fn open_session(
@@ -141,6 +153,7 @@ fn open_session(
     fail Refusal { message: "another rescue is using that destination" }
   }
 
+  if catalog.source is none { check_is_unused(to) }
   if catalog.source is some(earlier) and earlier != source and not may_have_moved {
     fail Refusal {
       message: "that's a rescue of {quoted(earlier)}. If this is the same folder, add --moved",
