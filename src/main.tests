@@ -1,4 +1,5 @@
 // These tests run the real main on a simulated machine.
+import file_details
 import tasks
 import server/scenarios { CommandResult, power_loss, read_file, read_file_bytes, remove_file }
 import server/scenarios { run_command, set_disk_fault, start_command, wait, write_file }
@@ -535,6 +536,22 @@ test "a whole file whose name is taken waits in incomplete/, and isn't called re
     write_file("faults", "fail open mapa.png")
     expect run_rescue().exit_code == 0
     expect_all_rescued()
+  })
+}
+
+test "a copy that couldn't be moved, and is then taken away, doesn't stop later runs"
+    with scenarios {
+  with_drive(() => {
+    write_file("faults", "fail open atas/junho.txt")
+    _ = run_rescue("--tries 1")
+    write_file("faults", "")
+    move("to/rescued/atas", "to/elsewhere")
+    scenarios.main_host()
+      .run_function(() => { file_details.make_symlink("../elsewhere", "to/rescued/atas") })
+
+    expect run_rescue().exit_code == 1
+    remove_file("to/{destination.copy_path("atas/junho.txt")}")
+    expect run_rescue().exit_code == 1 and copy_of("atas/junho.txt") == "ata de junho".bytes
   })
 }
 
