@@ -87,6 +87,40 @@ test "a name that's refused for any reason keeps its copy, and doesn't stop the 
   expect to.top.read_text(copy_path("a")) == "first" and to.top.read_text("rescued/b") == "other"
 }
 
+type Obstacle =
+  | long_name
+  | long_folder
+  | file_above
+  | link_above
+  | file_there
+  | folder_there
+  | link_there
+
+// Returns a path that the tree can't take.
+fn Obstacle.put_in_the_way(self) -> Text {
+  if self is :file_there | :folder_there | :link_there { io.make_folders("to/rescued/a") }
+  match self {
+    :long_name => return "a/" + "ã".repeat(200)
+    :long_folder => return "ã".repeat(200) + "/b"
+    :file_above => io.save("to/rescued/a", "text")
+    :link_above => file_details.make_symlink("..", "to/rescued/a")
+    :file_there => io.save("to/rescued/a/b", "text")
+    :folder_there => io.make_folders("to/rescued/a/b")
+    :link_there => file_details.make_symlink("..", "to/rescued/a/b")
+  }
+
+  "a/b"
+}
+
+test "whatever keeps a file out of the tree, its copy waits, and is lost if it's removed" {
+  var to = new_destination()
+  entry = to.whole(each(Obstacle.all).put_in_the_way(), "text")
+  file = entry.file() else panic("it's a file")
+  expect to.place([entry]) is [some(_)] and to.check_copy(entry, file) == :intact
+  to.top.remove(copy_path(entry.path))
+  expect to.check_copy(entry, file) == :lost
+}
+
 test "a copy that someone removed or cut short is noticed" {
   var to = new_destination(), file = new_file(6)
   to.recover("a", edit file, 0, "abc")
