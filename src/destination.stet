@@ -166,7 +166,12 @@ fn Destination.version_at(self, name: Str) -> Version? {
 
 // Whether the file under its name is its copy. Any empty file will do for an empty one.
 fn Destination.is_in_tree(self, entry: Entry) -> Bool {
-  found = @version_at(tree_path(entry.path)) else return false
+  // Nothing can have been moved to a name that this disk doesn't allow, or by way of a link.
+  there = @version_at(tree_path(entry.path)) catch io.Error { reason: :invalid | :link, .. } {
+    none
+  }
+
+  found = there else return false
   found == entry.copy_version() or (found.length == 0 and entry.file()?.version.length == 0)
 }
 
