@@ -442,6 +442,7 @@ test "a file that's too large for the destination doesn't stop the others" with 
     scenarios.main_host().edit_disk(disk => disk.max_file_size = map_size - 1)
     result = run_rescue()
     expect result.exit_code == 1 and result.stderr.contains("too large for the destination")
+    expect copy_of("mapa.png") is none
     expect read_file("to/rescued/atas/junho.txt") == "ata de junho"
   })
 }
