@@ -38,6 +38,13 @@ test "a copy has its full length from the start, with zeros for what's missing" 
   expect to.top.list_names(tree).is_empty()
 }
 
+test "whatever stops a new copy from having its length, none is left" {
+  var to = new_destination(), file = new_file(6)
+  Disk.resize.answer_next(:failed(each(:too_large, :full, :other)))
+  expect to.recover("a", edit file, 0, "a") fails io.Error { .. }
+  expect to.top.list_names(copies).is_empty()
+}
+
 test "zeros take no room, unless they have to replace what a crash left" {
   var to = new_destination(), file = new_file(100_000)
   to.recover("a", edit file, 0, "a")
