@@ -40,7 +40,8 @@
   whose name is taken there, or isn't allowed, stays in `incomplete/`, and the map says "not moved".
   If a whole copy is gone before its move is on record, it's read again, unless the file under its
   name has the length and time that the copy had.
-- A file with no recovered bytes has no copy, and is only in the map.
+- A file with no recovered bytes is only in the map. It has no copy, unless a run that was killed or
+  whose destination failed left one, which is replaced when the file is next read.
 - Names that appear in a folder after it has been fully listed aren't noticed.
 - Links, pipes, sockets and devices are listed in the map, aren't followed or copied, and don't
   count as missing. Each hard link becomes a file of its own.

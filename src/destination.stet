@@ -92,7 +92,11 @@ pub fn Destination.write(edit self, path: Str, file: File, span: Span, bytes: [u
 fn Destination.create(self, name: Str, file: File) -> io.File {
   @top.remove(name, durable: false)  // A crash may have left one that the journal knows nothing of.
   target = @top.create_new(name, replacing: none, mode: file.permissions | 0o600)
-  target.resize(file.version.length)
+  target.resize(file.version.length) catch e {
+    @top.remove(name, durable: false)
+    fail e
+  }
+
   target
 }
 
