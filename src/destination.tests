@@ -70,6 +70,23 @@ test "what's placed outlasts a power cut, with its time and permissions" {
     and found.modified == FileTime.from_seconds(1_000, 5)
 }
 
+fn opens() -> Int { Disk.open.calls.size + Disk.open_above.calls.size }
+
+test "placing something opens each folder above it only a few times, however long its path is" {
+  var to = new_destination()
+  depth = 100
+  path = List.filled(depth, "d".repeat(each(1, 250))).join("/")
+  entry = if each(true, false) {
+    to.whole(path, "text")
+  } else {
+    Entry { path, content: :folder(true) }
+  }
+
+  before = opens()
+  expect to.place([entry]) == [none]
+  expect opens() - before <= 10 * depth
+}
+
 test "placing can be done again after a crash" {
   var to = new_destination()
   entry = to.whole("a", each("", "text"))
