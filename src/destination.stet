@@ -209,12 +209,20 @@ fn refusal_of(change: fn() fails io.Error) -> io.Error? {
 
 fn parent_of(path: Str) -> Str { path.cut_last('/').0 }
 
+fn made_subfolder(above: io.Folder, name: Str) -> io.Folder {
+  above.make_folders(name, durable: false)
+  above.subfolder(name)
+}
+
 // Adds each folder on the way to `made`.
 fn Destination.make_folders_for(self, entry: Entry, edit made: Set<Text>) {
   path = tree_path(entry.path)
   var folder = if entry.content is :folder(_) { path[..] } else { parent_of(path) }
   if made.has(folder) { return }
-  @top.make_folders(folder, durable: false)
+
+  // Given a very long path whole, make_folders would start from the top again for each name in it.
+  var above = made_subfolder(@top, tree)
+  for name in folder.split('/').list()[1..] { above = made_subfolder(above, name) }
   while made.add(folder) { folder = parent_of(folder) }
 }
 

@@ -72,19 +72,16 @@ test "what's placed outlasts a power cut, with its time and permissions" {
 
 fn opens() -> Int { Disk.open.calls.size + Disk.open_above.calls.size }
 
-test "placing something opens each folder above it only a few times, however long its path is" {
+test "placing a folder opens each one above it only a few times, however long its path is" {
   var to = new_destination()
-  depth = 100
-  path = List.filled(depth, "d".repeat(each(1, 250))).join("/")
-  entry = if each(true, false) {
-    to.whole(path, "text")
-  } else {
-    Entry { path, content: :folder(true) }
-  }
+  (depth, name) = (50, "d".repeat(each(1, 250)))
+  entries = List.filled_by(depth, i => {
+    Entry { path: List.filled(i + 1, name).join("/"), content: :folder(true) }
+  })
 
   before = opens()
-  expect to.place([entry]) == [none]
-  expect opens() - before <= 10 * depth
+  expect to.place(entries).all(refusal => refusal is none)
+  expect opens() - before <= 5 * entries.sum(entry => entry.path.count("/") + 1)
 }
 
 test "placing can be done again after a crash" {

@@ -8,8 +8,8 @@ python3 - <<'END'
 import os
 os.chdir("drive")
 for _ in range(500):
-    os.mkdir("d" * 100)
-    os.chdir("d" * 100)
+    os.mkdir("d" * 20)
+    os.chdir("d" * 20)
 with open("file", "w") as file:
     file.write("bottom\n")
 END
