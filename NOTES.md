@@ -12,6 +12,20 @@
   has two holes. Linux updates the access times of what's read, and Stet seems to have no O_NOATIME.
   And a destination that's on the same drive, but outside the source folder, is accepted. Mounting
   the drive read-only, as README.md says to, closes both.
+- **Should a finished folder be listed again?** Today it isn't. So if another drive is mounted at the
+  same path and given the same destination, the run copies nothing and exits with 0, as it does if
+  files were added. Listing the top folder on each run would catch most of that, for a little wear.
+- **Should copies have checksums?** Without them, an edit that keeps a copy's length reaches
+  `rescued/` as if it were the original. With them, each copy would be read back before it moves.
+- **Should a copy that the journal doesn't know be kept?** Today it's replaced when its file is next
+  read, since a kill leaves such copies. But if the journal has lost its end, or an old one is
+  restored, that throws recovered bytes away. Keeping them would leave clutter after each kill.
+- **What should happen to a copy whose sync failed, if it can't be replaced either?** Today it's kept
+  and the next run goes on with it, so on a disk that drops such blocks, rule 5 can break. Removing
+  it would be safe for rule 5, but would lose bytes that the drive may never give again.
+- **Does one failure make a folder or a file unreachable, for rule 2?** Today it does, even if it was
+  Ctrl-C during a slow listing. Its second chance then comes by priority among the bad stretches, and
+  could instead come before them all.
 
 ## Rules that must always hold
 1. Bytes that were recovered are never replaced by a later failed read.
@@ -28,7 +42,8 @@
 - An attempt that fails, or takes over a quarter of a second, is saved at once. Quick successes are
   saved each second, so a kill or a power cut may have the last second's reads done again. Until
   then, the gaps in a copy may hold something other than zeros.
-- A slow read that's cut off by Ctrl-C, a kill or a power cut counts as a failure.
+- A slow read that's cut off by Ctrl-C, a kill or a power cut counts as a failure. So does one whose
+  bytes the destination then can't take.
 - After each failure, the run stops if the source folder is gone, empty or silent five times in a
   row. An empty source is refused at the start too, since it's probably an unmounted drive.
 - A file whose length or time has changed isn't read into its old copy. The next run starts it over
