@@ -69,10 +69,10 @@ claim before Plan.apply(plan, event) {
 }
 
 // Nothing is copied while the saved map may still describe a copy that has been given up.
-claim before Destination.write { io.save returned _ }
+claim before Destination.write { save_map returned _ }
 
 claim before Plan.apply(_, event) {
-  if event is :started_over(_) { io.save never called }
+  if event is :started_over(_) { save_map never called }
 }
 
 // The journal is only saved once all that was written is synced.
@@ -196,6 +196,7 @@ fn rescue(source: Path, to: Path, options: Options, edit interrupt: Interrupt) -
 
 fn save_map(catalog: Catalog, to: Path) {
   claim before io.save(_, text) { text == report.map(catalog).bytes }
+  claim if succeeds { io.save returned _ }
 
   io.save("{to}/missing.txt", report.map(catalog))
 }
