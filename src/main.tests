@@ -269,6 +269,18 @@ test "another source is refused, unless it's the same one moved" with scenarios 
   })
 }
 
+test "another drive at the same path doesn't pass for the one that was rescued" with scenarios {
+  on_machine(main, [("drive/a.txt", "a"), ("drive/b/c.txt", "c")], () => {
+    expect run_rescue().exit_code == 0
+    move("drive", "first")
+    for path in ["x.txt", "y/z.txt"] { write_file("drive/{path}", "another's") }
+
+    message = refusal("drive --to to")
+    expect message.contains("\"x.txt\"") and not message.contains("\"y\"")
+    expect message.contains("another destination") and message.contains("--moved")
+  })
+}
+
 test "of several runs at once, one does the work" with scenarios {
   with_drive(() => {
     write_file("faults", "hang list atas")
