@@ -9,7 +9,8 @@ pub const block = 4096
 
 // The machine's file "faults" has a line for each, such as `fail read a.bin 4096`, `hang open
 // a.bin` or `fail list atas`, so that a test can change them between runs. A time in place of the
-// first word, as in `200 anything`, has the request succeed after that many milliseconds.
+// first word, as in `200 anything`, has the request succeed after that many milliseconds. The
+// top folder is `.`, and with `fail finish .` its listing gives every name before it fails.
 fn fault_for(request: Request) -> (Text, Text)? {
   faults = io.read_text("faults") catch io.Error { reason: :missing, .. } { return none }
   for line in faults.lines() {
@@ -18,6 +19,7 @@ fn fault_for(request: Request) -> (Text, Text)? {
       (:read(path, _, span), ["read", name, at]) =>
         path == name and span.start <= (at.to_int() else panic("not an offset")) < span.end
       (:read(path, _, _), ["open", name]) => path == name
+      (:list(""), ["list" | "finish", "."]) => true
       (:list(path), ["list", name]) | (:inspect(path), ["inspect", name]) => path == name
       (_, ["anything"]) => true
       else => false
@@ -41,6 +43,12 @@ fn faulty_reader() -> u8 {
     }
 
     if step == "read" { reader.send(:opened) }
+    if step == "finish" {
+      reader.answer("{source}", "{to}", request, reply => {
+        if reply is :names(_) { reader.send(reply) }
+      })
+    }
+
     if how == "hang" { _ = tasks.sleep(24h) }
     reader.send(:failed(:error("Input/output error")))
   }) catch _ {

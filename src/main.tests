@@ -281,6 +281,72 @@ test "another drive at the same path doesn't pass for the one that was rescued" 
   })
 }
 
+// In byte order. `no_utf8` stands for the byte 0x80, and "junho.txt" is only known further down.
+table Newcomer | name_on_disk: Str {
+  capital      | "Z"
+  prefix       | "ata"
+  deeper       | "junho.txt"
+  no_utf8      | "\u{10fe80}"
+  accent       | "é"
+}
+
+table Listing | fault: Str      | gives_names: Bool {
+  sound       | ""              | true
+  fails_late  | "fail finish ." | true
+  hangs_late  | "hang finish ." | true
+  fails       | "fail list ."   | false
+  hangs       | "hang list ."   | false
+}
+
+data LaterRun { added: List<Newcomer>, has_lost_a_name: Bool, listing: Listing, is_moved: Bool }
+type LaterRuns = List<LaterRun> where it.size <= 3
+
+fn attempts() -> List<Text> {
+  run_command("history to").stdout
+    .lines()
+    .filter(line => line.contains(" round "))
+    .map(each => { Text(each) })
+}
+
+test "a run refuses or rescues each new name that the top folder gives, and no other" (
+  runs: LaterRuns,
+  is_unfinished: Bool,
+) with scenarios {
+  with_drive(() => {
+    if is_unfinished { rescue_all_but_a_block() } else { expect run_rescue().exit_code == 0 }
+
+    var added = Set<Newcomer>(), joined = Set<Newcomer>()
+    for run in runs {
+      added.extend(run.added)
+      for each in run.added { write_file("drive/{each.name_on_disk}", each.name) }
+      if run.has_lost_a_name { remove_file("drive/vazio") }
+      write_file("faults", run.listing.fault)
+      new = Newcomer.all.filter(each => {
+        run.listing.gives_names and added.has(each) and not joined.has(each)
+      })
+
+      if not run.is_moved and new.first() is some(first) {
+        before = (files_outside_the_journal(), run_command("history to"))
+        expect refusal("drive --to to").contains(quoted(first.name_on_disk))
+        expect (files_outside_the_journal(), run_command("history to")) == before
+        continue
+      }
+
+      // The only attempts are an examination and a read for each new name.
+      before = attempts().size
+      result = run_rescue(if run.is_moved { "--tries 1 --moved" } else { "--tries 1" })
+      joined.extend(new)
+      expect result.exit_code == if is_unfinished { 1 } else { 0 }
+      expect attempts().size == before + 2 * new.size
+      expect result.stderr.contains("nothing was read") == new.is_empty()
+      for each in Newcomer.all {
+        expect read_file("to/rescued/{each.name_on_disk}")
+          == if joined.has(each) { each.name } else { none }
+      }
+    }
+  })
+}
+
 test "of several runs at once, one does the work" with scenarios {
   with_drive(() => {
     write_file("faults", "hang list atas")
