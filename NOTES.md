@@ -12,9 +12,6 @@
   has two holes. Linux updates the access times of what's read, and Stet seems to have no O_NOATIME.
   And a destination that's on the same drive, but outside the source folder, is accepted. Mounting
   the drive read-only, as README.md says to, closes both.
-- **Should a finished folder be listed again?** Today it isn't. So if another drive is mounted at the
-  same path and given the same destination, the run copies nothing and exits with 0, as it does if
-  files were added. Listing the top folder on each run would catch most of that, for a little wear.
 - **Should copies have checksums?** Without them, an edit that keeps a copy's length reaches
   `rescued/` as if it were the original. With them, each copy would be read back before it moves.
 - **Should a copy that the journal doesn't know be kept?** Today it's replaced when its file is next
@@ -35,6 +32,7 @@
 5. The map never calls a byte recovered unless it's safe on the destination, even after a power cut.
 6. A read that hangs can't hang the rescue, and the next run remembers that it was tried.
 7. Nothing on the failing drive is created, changed or removed.
+8. A run never ignores a new name that it sees in the top folder.
 
 ## Other rules
 - A folder, a name or a file that can't be listed, examined or opened waits for the next round. Once
@@ -57,7 +55,11 @@
   name has the length and time that the copy had.
 - A file with no recovered bytes is only in the map. It has no copy, unless a run that was killed or
   whose destination failed left one, which is replaced when the file is next read.
-- Names that appear in a folder after it has been fully listed aren't noticed.
+- A run looks at the top folder's names once, as it starts, so one that appears later is left to the
+  next run. Names that have gone are no reason to refuse.
+- That look isn't an attempt. It isn't in the history, costs no try, and isn't remembered if it hangs.
+  If it fails, the run says so, and goes by the names that it did give.
+- Until the top folder has been fully listed, new names in it join the rescue without `--moved`.
 - Links, pipes, sockets and devices are listed in the map, aren't followed or copied, and don't
   count as missing. Each hard link becomes a file of its own.
 - A file keeps its modification time and its permissions, less the umask, and its new owner can

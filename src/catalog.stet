@@ -125,7 +125,7 @@ pub type Catalog {
     any entry in @entries { entry.path == path }
   }
 
-spec fn Catalog.has_name(self, folder: EntryId, name: Name) -> Bool {
+pub spec fn Catalog.has_name(self, folder: EntryId, name: Name) -> Bool {
   folder < @entries.size and any entry in @entries {
     entry.path == if folder == 0 { name.text } else { @entries[folder].path + "/" + name.text }
   }
@@ -133,6 +133,13 @@ spec fn Catalog.has_name(self, folder: EntryId, name: Name) -> Bool {
 
 pub fn Catalog.new() -> Catalog {
   Catalog { entries: [Entry { path: "", content: :folder(is_listed: false), is_placed: true }] }
+}
+
+pub fn Catalog.has_listed_top(self) -> Bool { @entries[0].content is :folder(true) }
+
+// Those of the top folder's names that have no entry.
+pub fn Catalog.new_among(self, names: [Name]) -> List<Name> {
+  names.filter(name => not @paths.has(name.text))
 }
 
 // The entry that an event is about.

@@ -2,7 +2,7 @@
 import exec { any_argument }
 import net
 import tasks
-import ./events { Trouble }
+import ./events { Name, Trouble }
 import ./protocol { Reply, Request }
 
 type Reader { child: exec.Child, input: net.ConnId, output: net.ConnId, received: List<u8> = [] }
@@ -100,6 +100,22 @@ pub fn Drive.probe(edit self, keep_waiting: fn() -> Bool) -> Text {
       :present(real_path) => return real_path
       :failed(trouble) => if tried == probes or trouble is :interrupted { fail Absent { trouble } }
       else => panic("a probe gets no other reply")
+    }
+  }
+}
+
+// The names that a listing gave, and what kept it from giving the rest.
+pub data Look { names: List<Name>, trouble: Trouble? }
+
+pub fn Drive.look_at_top(edit self, keep_waiting: fn() -> Bool) -> Look {
+  var names = List<Name>()
+  @send(:list(""))
+  loop {
+    match @next_reply(keep_waiting) {
+      :names(more) => names.extend(more)
+      :listed => return Look { names, trouble: none }
+      :failed(trouble) => return Look { names, trouble }
+      else => panic("a listing gets no other reply")
     }
   }
 }

@@ -3,10 +3,11 @@ import cli
 import error
 import exec
 import io
+import system
 import ./catalog { Catalog }
 import ./destination { Destination }
 import ./drive { Drive }
-import ./events { Attempt }
+import ./events { Attempt, Name }
 import ./interrupt { Interrupt }
 import ./journal { Journal }
 import ./plan { Plan }
@@ -27,7 +28,7 @@ data Options {
   priorities: cli.File?,   // a file of patterns, one on each line, the most important first
   timeout: Timeout = 10s,  // how long to wait for one read
   tries: Tries = 4,        // how often to try each byte, counting earlier runs
-  moved: Bool,             // go on although the source is now mounted somewhere else
+  moved: Bool,             // go on although the source is mounted somewhere else, or has new names
 }
 
 type Timeout = Duration where it > 0s, "has to be more than 0s"
@@ -83,8 +84,9 @@ claim before Journal.save {
 // Nothing moves to the tree except just after the journal has saved every attempt.
 claim never uses Destination.place except [Session.save]
 
-// The drive is only asked for the plan's jobs, and whether it's still there.
-claim never uses Drive.send except [Session.attempt, Drive.probe]
+// The drive is only asked for the plan's jobs, whether it's still there, and its top folder's
+// names.
+claim never uses Drive.send except [Session.attempt, Drive.probe, Drive.look_at_top]
 claim never uses Session.attempt except [Session.work]
 
 // Nothing is written to a copy but the answer to a read.
@@ -142,11 +144,41 @@ fn unaccounted_for(name: Str) -> Refusal {
   Refusal { message: "the destination already has {quoted(name)}, but no journal of a run" }
 }
 
+// Another drive that's mounted at the same path can only be told by its names. This isn't an
+// attempt, so it costs no try.
+fn new_names_at_top(catalog: Catalog, edit drive: Drive, edit interrupt: Interrupt) -> List<Name> {
+  if not catalog.has_listed_top() { return [] }
+
+  look = drive.look_at_top(() => not interrupt.has_come())
+  if look.trouble is some(trouble) {
+    say("couldn't check all of the top folder for new names: {trouble.words()}")
+  }
+
+  catalog.new_among(look.names)
+}
+
+fn check_is_same_folder(earlier: Str, source: Str, new_names: [Name]) {
+  if new_names.min_by(name => system.raw_name_bytes(name.text)) is some(first) {
+    fail Refusal {
+      message: "that's a rescue of {quoted(earlier)}, which had no {quoted(first.text)}. "
+        + "Use another destination, or add --moved if this is the same folder",
+    }
+  }
+
+  if earlier != source {
+    fail Refusal {
+      message: "that's a rescue of {quoted(earlier)}. If this is the same folder, add --moved",
+    }
+  }
+}
+
 fn open_session(
   to: Path,
   source: Str,
   take priorities: Priorities,
   may_have_moved: Bool,
+  edit drive: Drive,
+  edit interrupt: Interrupt,
 ) -> Session {
   prepare_destination(to)
   (journal, catalog) = Journal.open(to) catch error.Error { cause: :busy, .. } {
@@ -154,14 +186,13 @@ fn open_session(
   }
 
   if catalog.source is none { check_is_unused(to) }
-  if catalog.source is some(earlier) and earlier != source and not may_have_moved {
-    fail Refusal {
-      message: "that's a rescue of {quoted(earlier)}. If this is the same folder, add --moved",
-    }
+  new_names = new_names_at_top(catalog, edit drive, edit interrupt)
+  if not may_have_moved {
+    check_is_same_folder(catalog.source else source, source, new_names)
   }
 
   var session = Session.new(Plan.new(catalog, priorities), journal, Destination.open(to))
-  session.begin(source) catch AlteredCopy(altered) {
+  session.begin(source, new_names) catch AlteredCopy(altered) {
     fail Refusal {
       message: "{quoted(altered.path)} has been altered. Move it away to have its file read again",
     }
@@ -185,7 +216,10 @@ fn rescue(source: Path, to: Path, options: Options, edit interrupt: Interrupt) -
     fail Refusal { message: "can't rescue {quoted("{source}")}: {absent.trouble.words()}" }
   }
 
-  var session = open_session(to, real_source, priorities, may_have_moved: options.moved)
+  var session = open_session(to, real_source, priorities, options.moved, edit drive, edit interrupt)
+  if session.plan.next(options.tries) is none {
+    say("nothing was left to try, so nothing was read; another drive needs its own destination")
+  }
 
   // The last one may describe a copy that's about to be replaced.
   save_map(session.plan.catalog, to)

@@ -8,6 +8,9 @@ import ./maps { section_in }
 
 const map_size = 100_000
 
+const nothing_read =
+  "rescue: nothing was left to try, so nothing was read; another drive needs its own destination\n"
+
 fn with_drive(scene: fn()) {
   picture = pattern(map_size)
   files: List<(Str, [u8])> = [
@@ -61,7 +64,7 @@ test "a later run tries only what's missing, and only if it has more tries" with
 
     // The drive now reads that block, and has lost others that were recovered.
     write_file("faults", "fail read mapa.png 0\nhang open atas/junho.txt")
-    expect run_rescue() is CommandResult { exit_code: 1, stderr: "", .. }
+    expect run_rescue() is CommandResult { exit_code: 1, stderr, .. } and stderr == nothing_read
     expect run_rescue("--tries 5").exit_code == 0
     expect_all_rescued()
   })
@@ -278,6 +281,43 @@ test "another drive at the same path doesn't pass for the one that was rescued" 
     message = refusal("drive --to to")
     expect message.contains("\"x.txt\"") and not message.contains("\"y\"")
     expect message.contains("another destination") and message.contains("--moved")
+  })
+}
+
+test "another source with a new name is refused for that name" with scenarios {
+  with_drive(() => {
+    expect run_rescue().exit_code == 0
+    write_file("other/x.txt", "another's")
+    expect refusal("other --to to").contains("a rescue of \"/here/drive\", which had no \"x.txt\"")
+  })
+}
+
+test "a top folder that was never fully listed takes its new names without --moved" with scenarios {
+  with_drive(() => {
+    write_file("faults", "fail finish .")
+    expect run_rescue("--tries 1").exit_code == 1
+    write_file("faults", "")
+    write_file("drive/late", "found at last")
+    expect run_rescue().exit_code == 0 and read_file("to/rescued/late") == "found at last"
+  })
+}
+
+test "a look that's cut off by Ctrl-C or a power cut costs no try" with scenarios {
+  with_drive(() => {
+    rescue_all_but_a_block()
+    before = attempts()
+    write_file("faults", "hang list .")
+    process = start_command("run drive --to to --timeout 1h")
+    wait(5s)
+    if each(true, false) {
+      process.signal(:int)
+      expect process.wait_for_exit(1s) == 130
+    } else {
+      power_loss()
+    }
+
+    expect run_rescue("--tries 3").stderr.contains("couldn't check all of the top folder")
+    expect attempts() == before
   })
 }
 
@@ -597,7 +637,8 @@ test "what has been moved out of the tree isn't read again" with scenarios {
   with_drive(() => {
     expect run_rescue().exit_code == 0
     move("to/rescued", "handed_on")
-    expect run_rescue("--tries 9") is CommandResult { exit_code: 0, stderr: "", .. }
+    expect run_rescue("--tries 9") is CommandResult { exit_code: 0, stderr, .. }
+      and stderr == nothing_read
     expect read_file_bytes("to/rescued/mapa.png") is none
   })
 }

@@ -51,15 +51,14 @@ fn carry_out(
         fail Trouble.error("it overlaps the destination")
       }
 
-      check_is_mounted(top)
+      check_is_mounted(names_seen: next_names(top, is_first: true).size)
       :present(io.real_path(source))
     }
     :list(path) => {
       if path.is_empty() {
-        check_is_mounted(top)
-        list(top, progress)
+        check_is_mounted(names_seen: list(top, progress))
       } else {
-        list(top.subfolder(path), progress)
+        _ = list(top.subfolder(path), progress)
       }
 
       :listed
@@ -74,8 +73,8 @@ fn carry_out(
 }
 
 // A drive that has gone often leaves an empty folder where it was mounted.
-fn check_is_mounted(top: io.Folder) {
-  if next_names(top, is_first: true).is_empty() { fail Trouble.error("it's empty") }
+fn check_is_mounted(names_seen: Size) {
+  if names_seen == 0 { fail Trouble.error("it's empty") }
 }
 
 fn next_names(folder: io.Folder, is_first: Bool) -> List<Name> {
@@ -87,11 +86,12 @@ fn next_names(folder: io.Folder, is_first: Bool) -> List<Name> {
   }
 }
 
-fn list(folder: io.Folder, progress: fn(Reply) fails io.Error) {
+// Returns how many names it found.
+fn list(folder: io.Folder, progress: fn(Reply) fails io.Error) -> Size {
   var seen = Set<Text>()
   loop {
     names = next_names(folder, is_first: seen.is_empty())
-    if names.is_empty() { return }
+    if names.is_empty() { return seen.size }
 
     // A damaged folder can lead back to its own start.
     if names.all(name => seen.has(name.text)) { fail Trouble.error("its listing repeats itself") }

@@ -4,7 +4,7 @@ import ./catalog { Catalog, File }
 import ./coverage { Span }
 import ./destination { Destination }
 import ./drive { Drive }
-import ./events { Attempt, EntryId, Event, Job, Outcome, Trouble }
+import ./events { Attempt, EntryId, Event, Job, Name, Outcome, Trouble }
 import ./interrupt { Interrupt }
 import ./journal { Journal }
 import ./plan { Plan }
@@ -103,7 +103,8 @@ fn Session.place_ready_entries(edit self) {
 pub data AlteredCopy { path: Text }
 
 // Settles whatever the last run left unfinished, and whatever has been done to its copies since.
-pub fn Session.begin(edit self, source: Str) {
+// `new_names` have appeared in the top folder, and join the rescue.
+pub fn Session.begin(edit self, source: Str, new_names: [Name]) {
   if @plan.catalog.stalled is some((job, at)) {
     outcome: Outcome = match job.task {
       :read(_) => :unreadable(:interrupted)
@@ -114,6 +115,7 @@ pub fn Session.begin(edit self, source: Str) {
   }
 
   @note(:started(source, Clock.now()))
+  if not new_names.is_empty() { @note(:found(0, new_names)) }
   for id in 0..@plan.catalog.entries.size {
     @check_copy(id)
     if @plan.catalog.entries[id].is_ready_to_place() { @to_place.add(id) }

@@ -49,10 +49,12 @@ def describe_drive():
 
 
 class Run:
-    """`faults` lists (path, offset, "fail" or "hang"). A folder's offset is None."""
+    """`faults` lists (path, offset, "fail" or "hang"). A folder's offset is None, or
+    else how many of the run's calls to list it succeed first."""
 
     def __init__(self, options, faults, signal_at_hang=None):
         self.faults, self.reads, self.stuck, self.touched_by_parent = faults, [], [], []
+        self.listings = []
         before = describe_drive()
         ours, theirs = socket.socketpair()
         command = [os.environ["PROGRAM"], "run", "drive", "--to", "to"] + options.split()
@@ -117,7 +119,8 @@ class Run:
         if call in LOOKUPS:
             return None
         if call == GETDENTS:
-            return here[0][1] if here else None
+            self.listings.append(path)
+            return next((how for at, how in here if self.listings.count(path) > (at or 0)), None)
         size = args[2] if call == PREAD else struct.unpack("QQ", memory(pid, args[1], 16))[1]
         self.reads.append((path, args[3], args[3] + size))
         return next((how for at, how in here if args[3] <= at < args[3] + size), None)
@@ -177,3 +180,11 @@ last = Run("--tries 6", [])
 assert last.code == 0 and sum(end - start for _, start, end in last.reads) == 21 * BLOCK + 9
 subprocess.run(["diff", "-r", "drive", "to/rescued"], check=True)
 assert os.listdir("to/incomplete") == []
+
+# A new name is noticed even if the look then fails or hangs. The first call is the probe's.
+with open("drive/new", "w") as file:
+    file.write("new")
+for how in ["fail", "hang"]:
+    assert Run("--timeout 2s", [("drive", 2, how)]).code == 2
+assert Run("--timeout 2s --moved", [("drive", 2, "hang")]).code == 0
+assert read("to/rescued/new") == b"new"

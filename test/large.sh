@@ -17,3 +17,11 @@ diff -r drive to/rescued
 "$PROGRAM" run drive --to to > again
 diff out again
 "$PROGRAM" history to | tail -n 1 | grep -q 'start a run'
+
+# Another drive is refused for its first name, whichever batch of the listing that comes in.
+mv drive first
+mv first/many drive
+code=0
+"$PROGRAM" run drive --to to 2> refusal || code=$?
+[ "$code" = 2 ]
+grep -qF 'had no "xaaaaa"' refusal
