@@ -127,6 +127,30 @@ test "a journal folder that has been emptied doesn't cost a copy its bytes" with
   })
 }
 
+// Keeps this many thirds of the journal's records, which are followed by zeros.
+fn cut_journal(thirds: Int) {
+  log = read_file_bytes("to/journal/events.0") else panic("there's no journal")
+  used = (log.find_last_where(byte => byte != 0) else panic("it's empty")) + 1
+  write_file("to/journal/events.0", log[..used * thirds / 3])
+}
+
+test "a journal that has lost its end doesn't cost a copy its bytes" with scenarios {
+  mib = 1 << 20
+  contents = pattern(8 * mib)
+  on_machine(main, [("drive/mapa.png", contents)], () => {
+    write_file("faults", "fail read mapa.png {7 * mib}")
+    expect run_rescue("--tries 1").exit_code == 1
+    cut_journal(thirds: 2)
+
+    write_file("faults", List.filled_by(7, i => "fail read mapa.png {(i + 1) * mib}").join("\n"))
+    expect run_rescue("--tries 1").exit_code == 1
+    expect run_command("map to").stdout.contains("recovered 0..{mib}\n  missing {mib}..{8 * mib} (")
+    expect copy_of("mapa.png") is some(kept)
+      and kept.find(0) == 7 * mib
+      and kept[..7 * mib] == contents[..7 * mib]
+  })
+}
+
 fn files_outside_the_journal() -> List<(Text, List<u8>)> {
   scenarios.main_host().edit_disk(disk => {
     disk.files.filter_map((path, bytes) => {
