@@ -151,6 +151,76 @@ test "a journal that has lost its end doesn't cost a copy its bytes" with scenar
   })
 }
 
+fn saved_events() -> List<events.Event> {
+  scenarios.main_host().run_function(() => {
+    var all = List<events.Event>()
+    _ = journal.read("to", (_, event) => all.push(event))
+    all
+  })
+}
+
+fn forget_events(after: Int) {
+  kept = copy saved_events()[..after]
+  scenarios.main_host().run_function(() => {
+    io.remove_tree("to/journal")
+    var (shorter, _) = Journal.open("to")
+    for event in kept { shorter.add(event) }
+    shorter.save()
+  })
+}
+
+type Past = fresh | copy_was_lost | file_was_changed
+
+// Leaves mapa.png with no copy, and with the journal ready for its first read.
+fn Past.carry_out(self) {
+  if self is :copy_was_lost {
+    rescue_all_but_a_block()
+    remove_file("to/{destination.copy_path("mapa.png")}")
+  }
+
+  if self is :file_was_changed {
+    write_file("faults", "fail open mapa.png")
+    _ = run_rescue("--tries 1")
+    wait(1m)
+    write_file("drive/mapa.png", pattern(map_size))
+    write_file("faults", "")
+    expect run_rescue("--tries 2").stderr.contains("it has changed")
+  }
+
+  write_file("faults", "fail inspect mapa.png")
+  expect run_rescue("--tries 1").exit_code == 1
+}
+
+type Percent = Int where 0 <= it <= 100
+data ForgottenRun { bad_at: Percent, narrows_down: Bool, remembered: Percent }
+type ForgottenRuns = List<ForgottenRun> where it.size <= 3
+
+test "wherever the journal is cut, a copy keeps every byte, and the journal is honest" (
+  past: Past,
+  first: ForgottenRun,
+  later: ForgottenRuns,
+) with scenarios {
+  with_drive(() => {
+    past.carry_out()
+    (source, at_first) = (pattern(map_size), saved_events().size)
+    var had = List.filled(map_size, u8(0))
+    for run in [first] + later {
+      write_file("faults", "fail read mapa.png {(map_size - 1) * run.bad_at / 100}")
+      _ = run_rescue(if run.narrows_down { "--tries 4" } else { "--tries 3" })
+      now = copy_of("mapa.png") else return expect_all_rescued()
+      for at, byte in now { expect byte == source[at] or (byte == 0 and had[at] == 0) }
+      had = now
+
+      forget_events(after: at_first + (saved_events().size - at_first) * run.remembered / 100)
+      expect_honest_journal()
+    }
+
+    write_file("faults", "")
+    expect run_rescue("--tries 5").exit_code == 0
+    expect_all_rescued()
+  })
+}
+
 fn files_outside_the_journal() -> List<(Text, List<u8>)> {
   scenarios.main_host().edit_disk(disk => {
     disk.files.filter_map((path, bytes) => {
