@@ -14,9 +14,6 @@
   the drive read-only, as README.md says to, closes both.
 - **Should copies have checksums?** Without them, an edit that keeps a copy's length reaches
   `rescued/` as if it were the original. With them, each copy would be read back before it moves.
-- **Should a copy that the journal doesn't know be kept?** Today it's replaced when its file is next
-  read, since a kill leaves such copies. But if the journal has lost its end, or an old one is
-  restored, that throws recovered bytes away. Keeping them would leave clutter after each kill.
 - **What should happen to a copy whose sync failed, if it can't be replaced either?** Today it's kept
   and the next run goes on with it, so on a disk that drops such blocks, rule 5 can break. Removing
   it would be safe for rule 5, but would lose bytes that the drive may never give again.
@@ -33,13 +30,13 @@
 6. A read that hangs can't hang the rescue, and the next run remembers that it was tried.
 7. Nothing on the failing drive is created, changed or removed.
 8. A run never ignores a new name that it sees in the top folder.
+9. Bytes in a copy are never lost because the journal forgot them.
 
 ## Other rules
 - A folder, a name or a file that can't be listed, examined or opened waits for the next round. Once
   it can be, what's in it gets its first try before any other retry.
 - An attempt that fails, or takes over a quarter of a second, is saved at once. Quick successes are
-  saved each second, so a kill or a power cut may have the last second's reads done again. Until
-  then, the gaps in a copy may hold something other than zeros.
+  saved each second, so a kill or a power cut may have the last second's reads done again.
 - A slow read that's cut off by Ctrl-C, a kill or a power cut counts as a failure. So does one whose
   bytes the destination then can't take.
 - After each failure, the run stops if the source folder is gone, empty or silent five times in a
@@ -53,8 +50,13 @@
   whose name is taken there, or isn't allowed, stays in `incomplete/`, and the map says "not moved".
   If a whole copy is gone before its move is on record, it's read again, unless the file under its
   name has the length and time that the copy had.
-- A file with no recovered bytes is only in the map. It has no copy, unless a run that was killed or
-  whose destination failed left one, which is replaced when the file is next read.
+- A file with no recovered bytes is only in the map, which names no copy for it. It may have one
+  that the journal doesn't know, as after a kill. At the file's next good read, that copy is kept if
+  it has the file's length, and is given the file's permissions. If it has other hard links, it's
+  copied first, and if it's read-only as well, the run stops.
+- A copy of another length is replaced then, and so is one from before its file started over. That's
+  known by its time. One with the very time of the file as it is now counts as that version's, and
+  is kept.
 - A run looks at the top folder's names once, as it starts, so one that appears later is left to the
   next run. Names that have gone are no reason to refuse.
 - That look isn't an attempt. It isn't in the history, costs no try, and isn't remembered if it hangs.

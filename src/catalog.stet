@@ -18,7 +18,8 @@ pub data Entry {
   held_until: Size = 0,  // the first round in which it may be tried again
   last_trouble: Trouble? = none,
   is_placed: Bool = false,
-  dated: Version? = none,  // what its whole copy looks like, if not like the original
+  dated: Version? = none,     // what its copy looks like, if not like the original
+  leftover: Version? = none,  // what a copy from before it started over looks like
 }
 
 pub fn Entry.file(self) -> read File? {
@@ -26,7 +27,7 @@ pub fn Entry.file(self) -> read File? {
   file
 }
 
-// The length and time by which its whole copy is known, once that's in the tree.
+// The length and time by which its copy is known, once that's in the tree or left over.
 pub fn Entry.copy_version(self) -> Version? { @dated else @file()?.version }
 
 pub spec fn Entry.has_recovered(self, at: Int) -> Bool {
@@ -105,8 +106,12 @@ fn Entry.place(edit self) {
 }
 
 fn Entry.start_over(edit self) {
-  if @is_placed or @content is not :file(_) { fail Impossible {} }
-  self = Entry { path: @path, content: :unknown(may_be_folder: false) }
+  file = @file() else fail Impossible {}
+  if @is_placed { fail Impossible {} }
+
+  // A copy that was on record is gone, and the disk may give the next one the same wrong time.
+  leftover = if file.coverage.has_any_recovered() { file.version } else { @copy_version() }
+  self = Entry { path: @path, content: :unknown(may_be_folder: false), leftover }
 }
 
 pub type Catalog {

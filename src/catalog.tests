@@ -41,8 +41,13 @@ test "a file that won't open is held back, and its bytes aren't blamed" {
 
 test "a file whose copy was lost starts over" {
   var catalog = half_read()
+  if each(true, false) {
+    catalog.apply(:dated(1, Version { length: 100, modified_seconds: 0, modified_nanos: 0 }))
+  }
+
   catalog.apply(:started_over(1))
-  expect catalog.entries[1] == Entry { path: "a", content: :unknown(false) }
+  leftover = half_read().entries[1].file()?.version
+  expect catalog.entries[1] == Entry { path: "a", content: :unknown(false), leftover }
 }
 
 test "listing a folder again adds only the new names" {

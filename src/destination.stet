@@ -5,9 +5,10 @@ import io
 import sha256
 import system { FileTime }
 import unicode
+import unix { Metadata }
 import ./catalog { Entry, File }
 import ./coverage { Span }
-import ./events { Version }
+import ./events { Permissions, Version }
 
 pub const tree = "rescued"
 pub const copies = "incomplete"
@@ -42,8 +43,15 @@ pub fn Destination.open(path: Path) -> Destination {
   Destination { top }
 }
 
-// The bytes aren't safe until `sync` has returned.
-pub fn Destination.write(edit self, path: Str, file: File, span: Span, bytes: [u8]) {
+// The bytes aren't safe until `sync` has returned. `leftover` is the entry's.
+pub fn Destination.write(
+  edit self,
+  path: Str,
+  file: File,
+  span: Span,
+  bytes: [u8],
+  leftover: Version?,
+) {
   // Only missing bytes are ever written.
   require file.coverage.gap_at(span) is not none, bytes.size == span.size()
 
@@ -52,11 +60,21 @@ pub fn Destination.write(edit self, path: Str, file: File, span: Span, bytes: [u
     name == copy_path(path) and not file.coverage.has_any_recovered()
   }
 
+  // Nor is one of the file's length that the journal doesn't know, unless it's the leftover.
+  claim before Destination.create(_, name, _) {
+    last Destination.version_at(_, asked) returned there
+      and asked == name
+      and if there is some(found) and found.length == file.version.length {
+        found == leftover and found != file.version
+      }
+  }
+
   claim before io.Folder.open_to_write(_, name) { name == copy_path(path) }
   claim before io.File.write_at(_, at, written) { at == span.start and written == bytes }
   claim never uses files except [
     files.read,
     Destination.create,
+    Destination.adopt,
     io.Folder.open_to_write,
     io.File.write_at,
     keep_time,
@@ -74,6 +92,9 @@ pub fn Destination.write(edit self, path: Str, file: File, span: Span, bytes: [u
   name = copy_path(path)
   target = if file.coverage.has_any_recovered() {
     @top.open_to_write(name, create: false)
+  } else if @version_at(name) is some(found) and may_hold_bytes_of(file, found, leftover) {
+    @adopt(name, file)
+    @top.open_to_write(name, create: false)
   } else {
     @create(name, file)
   }
@@ -89,9 +110,34 @@ pub fn Destination.write(edit self, path: Str, file: File, span: Span, bytes: [u
   target.close()
 }
 
+// Whether a copy that the journal doesn't know may hold bytes that it has forgotten. One that was
+// made after the file started over has the file's own time, or at least not the leftover's.
+fn may_hold_bytes_of(file: File, found: Version, leftover: Version?) -> Bool {
+  found.length == file.version.length and (found == file.version or found != leftover)
+}
+
+fn mode_for(file: File) -> Permissions { file.permissions | 0o600 }
+
+// Makes a copy that the journal doesn't know like a new one, in all but its bytes.
+fn Destination.adopt(self, name: Str, file: File) {
+  // Its other name could be anything, even a file on the drive.
+  if @metadata(name).links > 1 { @renew(name) }
+
+  // The umask can't be read, but the folder was made under it.
+  mode = mode_for(file) & @metadata(copies).mode
+  file_details.set_metadata(@top, name, mode: mode) catch io.Error {
+    reason: :denied | :unsupported,
+    ..,
+  } {}
+}
+
+fn Destination.metadata(self, name: Str) -> Metadata {
+  file_details.metadata_in(@top, name) else fail @top.error(name, :missing)
+}
+
 fn Destination.create(self, name: Str, file: File) -> io.File {
-  @top.remove(name, durable: false)  // A crash may have left one that the journal knows nothing of.
-  target = @top.create_new(name, replacing: none, mode: file.permissions | 0o600)
+  @top.remove(name, durable: false)
+  target = @top.create_new(name, replacing: none, mode: mode_for(file))
   target.resize(file.version.length) catch e {
     @top.remove(name, durable: false)
     fail e
@@ -231,7 +277,7 @@ fn Destination.move(self, entry: Entry, file: File, edit changed: Set<Text>) {
   (name, target) = (copy_path(entry.path), tree_path(entry.path))
   if file.version.length == 0 {
     if not @is_in_tree(entry) {
-      empty = @top.create_new(target, replacing: none, mode: file.permissions | 0o600)
+      empty = @top.create_new(target, replacing: none, mode: mode_for(file))
       keep_time(empty, file.version)
     }
 

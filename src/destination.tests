@@ -13,9 +13,16 @@ fn new_file(length: Size) -> File {
   File { version, permissions: 0o440, coverage: Coverage.new(length) }
 }
 
-fn Destination.recover(edit self, path: Str, edit file: File, start: Size, text: Str) {
+fn Destination.recover(
+  edit self,
+  path: Str,
+  edit file: File,
+  start: Size,
+  text: Str,
+  leftover: Version? = none,
+) {
   span = Span { start, end: start + text.size }
-  @write(path, file, span, text)
+  @write(path, file, span, text, leftover)
   expect file.coverage.mark(span, :recovered)
   @sync()
 }
@@ -36,6 +43,57 @@ test "a copy has its full length from the start, with zeros for what's missing" 
   to.recover("a/b", edit file, 0, "a")
   expect to.top.read(copy_path("a/b")) == "a\0\0\0ef".bytes
   expect to.top.list_names(tree).is_empty()
+}
+
+test "a copy that the journal doesn't know is kept just if it has its file's length" {
+  var to = new_destination(), file = new_file(6)
+  unknown = each("", "XXXXX", "XXXXXX", "XXXXXXX")
+  to.top.save(copy_path("a"), unknown)
+  to.recover("a", edit file, 1, "b")
+  to.recover("a", edit file, 3, "\0")
+  expect to.top.read_text(copy_path("a"))
+    == if unknown.size == 6 { "XbX\0XX" } else { "\0b\0\0\0\0" }
+}
+
+test "a copy that's kept gets the permissions of a new one" {
+  var to = new_destination(), file = new_file(6)
+  file.permissions = each(0o400, 0o777)
+  to.top.save(copy_path("a"), "XXXXXX", mode: each(0o444, 0o755))
+  var twin = copy file
+  to.recover("a", edit file, 0, "a")
+  to.recover("b", edit twin, 0, "a")
+  expect to.metadata(copy_path("a")).mode == to.metadata(copy_path("b")).mode
+}
+
+test "a link in place of a copy is replaced, and not followed" {
+  var to = new_destination(), file = new_file(6)
+  io.save("to/abc", "XXXXXX")
+  file_details.make_symlink("../abc", "to/incomplete/{copy_path("a").trim_prefix("incomplete/")}")
+  to.recover("a", edit file, 0, "a")
+  expect io.read_text("to/abc") == "XXXXXX" and to.top.read_text(copy_path("a")) == "a\0\0\0\0\0"
+}
+
+test "a copy that's kept is first parted from its other names" {
+  var to = new_destination(), file = new_file(6)
+  mode = each(0o444, 0o644)
+  to.top.save("other", "XXXXXX", mode: mode)
+  file_details.make_hard_link_in(to.top, "other", copy_path("a"))
+  if mode == 0o444 {
+    // It can't be replaced, and making it writable would change the other file too.
+    expect to.recover("a", edit file, 0, "a") fails io.Error { reason: :denied, .. }
+  } else {
+    to.recover("a", edit file, 0, "a")
+    expect to.top.read_text(copy_path("a")) == "aXXXXX"
+  }
+
+  expect to.top.read_text("other") == "XXXXXX" and to.metadata("other").mode == mode
+}
+
+test "whatever the disk does, a copy that the journal doesn't know keeps its bytes" {
+  var to = new_destination(), file = new_file(6)
+  to.top.save(copy_path("a"), "abcdef")
+  simulate(() => to.recover("a", edit file, 0, "a") catch io.Error(_) {})
+  expect to.top.read_text(copy_path("a")) == "abcdef"
 }
 
 test "whatever stops a new copy from having its length, none is left" {

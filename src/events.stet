@@ -54,5 +54,5 @@ pub type Event =
   | placed(EntryId)        // It's now in the rescued tree.
   | started_over(EntryId)  // It has no copy to build on, and is to be examined afresh.
   | name_taken(EntryId)    // Only older journals have this, and it's ignored.
-  // Its whole copy has this time, as when a disk can't keep the original's.
+  // Its copy has this length and time, as when a disk can't keep the original's time.
   | dated(EntryId, Version)

@@ -62,7 +62,7 @@ claim before Plan.apply(plan, event) {
 // A read only counts as good once that span has been written to that file's copy.
 claim before Plan.apply(plan, event) {
   if event is :tried(Attempt { job, outcome: :copied, .. }) {
-    last Destination.write(_, path, _, span, _) returned _
+    last Destination.write(_, path, _, span, _, _) returned _
       and plan.catalog.entries.get(job.entry) is some(entry)
       and path == entry.path
       and job.task == :read(span)

@@ -221,6 +221,57 @@ test "wherever the journal is cut, a copy keeps every byte, and the journal is h
   })
 }
 
+// Leaves a copy of mapa.png that the journal knows nothing of, and a new version on the drive.
+fn change_a_forgotten_file() {
+  write_file("faults", "fail open mapa.png")
+  _ = run_rescue("--tries 1")
+  before = saved_events().size
+  rescue_all_but_a_block()
+  forget_events(after: before)
+
+  wait(1m)
+  write_file("drive/mapa.png", List.filled(map_size, u8(7)))
+  wait(1m)
+  expect run_rescue().stderr.contains("it has changed")
+}
+
+fn sevens_after_a_bad_block() -> List<u8> {
+  List.filled_by(map_size, at => u8(if at < block { 0 } else { 7 }))
+}
+
+test "a copy from before its file started over is replaced, even by a later run" with scenarios {
+  with_drive(() => {
+    change_a_forgotten_file()
+
+    // This gives the copy a time of its own, as a disk that can't keep the original's does.
+    if each(true, false) {
+      write_file("to/{destination.copy_path("mapa.png")}", pattern(map_size))
+    }
+
+    if each(true, false) {
+      write_file("faults", "fail open mapa.png")
+      expect run_rescue("--tries 1").exit_code == 1
+    }
+
+    write_file("faults", "fail read mapa.png 0")
+    expect run_rescue().exit_code == 1 and copy_of("mapa.png") == sevens_after_a_bad_block()
+  })
+}
+
+test "the new version's copy is kept, even if the journal forgets that it started over"
+    with scenarios {
+  with_drive(() => {
+    change_a_forgotten_file()
+    before = saved_events().size
+    write_file("faults", "fail read mapa.png 0")
+    _ = run_rescue()
+    forget_events(after: before)
+
+    write_file("faults", "fail read mapa.png 0\nfail read mapa.png 70000")
+    expect run_rescue().exit_code == 1 and copy_of("mapa.png") == sevens_after_a_bad_block()
+  })
+}
+
 fn files_outside_the_journal() -> List<(Text, List<u8>)> {
   scenarios.main_host().edit_disk(disk => {
     disk.files.filter_map((path, bytes) => {

@@ -131,8 +131,11 @@ fn Session.check_copy(edit self, id: EntryId) {
   file = entry.file() else return
   if entry.is_placed { return }
   if not file.coverage.has_any_recovered() {
-    // There's nothing of the old version to lose, or to mix with the new one.
-    if entry.last_trouble is some(:changed) { @note(:started_over(id)) }
+    if entry.last_trouble is not some(:changed) { return }
+
+    // Nothing of the old version is on record. Any copy of it mustn't be mixed with the new one.
+    if @destination.version_of_copy(entry.path) is some(found) { @note(:dated(id, found)) }
+    @note(:started_over(id))
     return
   }
 
@@ -254,7 +257,7 @@ fn Session.attempt(
   }
 
   // What's written is the reader's latest answer, to a request for that span of that file.
-  claim before Destination.write(_, path, file, span, bytes) {
+  claim before Destination.write(_, path, file, span, bytes, _) {
     last Drive.send(_, request) returned _
       and request == :read(path, file.version, span)
       and last Drive.next_reply returned :bytes(answer)
@@ -306,8 +309,10 @@ fn Session.note_stall(edit self, job: Job, at: Moment) {
 }
 
 fn Session.keep(edit self, job: Job, span: Span, bytes: [u8]) -> Outcome {
+  entry = @plan.catalog.entries[job.entry]
+
   // allow(slow-guard): a file's few stretches are quick to check, beside a read from a drive.
-  @destination.write(@plan.catalog.entries[job.entry].path, @file_of(job), span, bytes) catch e {
+  @destination.write(entry.path, @file_of(job), span, bytes, entry.leftover) catch e {
     // One file's length, which may be nonsense, mustn't stop the others.
     if e.reason is :too_large {
       return :unreachable(:error("it's too large for the destination"))
