@@ -778,6 +778,24 @@ test "a run jumps past a failure, and reads what it skipped last" with scenarios
   })
 }
 
+test "a folder that failed to list once comes before a more important bad stretch" with scenarios {
+  picture = pattern(2 << 20)
+  on_machine(main, [("drive/mapa.png", picture)], () => {
+    for i in 0..100 { write_file("drive/atas/{i}.txt", "ata {i}") }
+    dead = List.filled_by(10, i => "fail read mapa.png {i * 16 * block}").join("\n")
+    write_file("wishes", "mapa.png")
+    write_file("faults", "{dead}\nfail list atas")
+    _ = run_rescue("--priorities wishes --tries 1")
+    in_first_round = attempts().size
+
+    write_file("faults", dead)
+    expect run_rescue("--priorities wishes --tries 2").stdout.starts_with("Files: 100 whole, 1 inc")
+    later = copy attempts()[in_first_round..]
+    expect later[0].contains("round 2: list \"atas\": ok")
+    expect later.find_where(line => line.contains("mapa.png")) == 1 + 2 * 100
+  })
+}
+
 test "what has been moved out of the tree isn't read again" with scenarios {
   with_drive(() => {
     expect run_rescue().exit_code == 0
