@@ -26,15 +26,18 @@ spec fn is_untried_at(entry: Entry, at: Int) -> Bool {
   entry.status_at(at) is some(:missing(gap)) and gap.failures == 0
 }
 
-// It can be reached as far as anyone knows, and all or part of it has never been tried.
-spec fn awaits_first_try(entry: Entry) -> Bool {
-  entry.held_until == 0 and match entry.content {
+// All or part of it has never been read, whether or not it could be reached.
+spec fn is_unread(entry: Entry) -> Bool {
+  match entry.content {
     :unknown(_) => true
     :folder(is_listed) => not is_listed
     :file(file) => any stretch in file.coverage.stretches { is_untried(stretch) }
     :link(_) | :special => false
   }
 }
+
+// It's unread, and can be reached as far as anyone knows.
+spec fn awaits_first_try(entry: Entry) -> Bool { entry.held_until == 0 and is_unread(entry) }
 
 proof fn awaits_by_bytes(entry: Entry) {
   claim if entry.content is :file(_) {
@@ -257,6 +260,13 @@ pub fn Plan.next(self, tries: Int) -> Job? {
   // No round goes on while an earlier one has work left.
   claim if result is some(job) {
     every entry in @catalog.entries { not is_due(entry, job.round - 1) }
+  }
+
+  // No bad stretch is tried while something that has never been read may have its turn.
+  claim if result is some(job)
+      and any other in @catalog.entries { is_unread(other) and other.held_until <= job.round } {
+    is_unread(@catalog.entries[job.entry])
+      and reads_a_gap(job.task, @catalog.entries[job.entry], only_untried: true)
   }
 
   // Within a round, what was skipped comes last, and otherwise the priorities decide.
