@@ -17,9 +17,6 @@
 - **What should happen to a copy whose sync failed, if it can't be replaced either?** Today it's kept
   and the next run goes on with it, so on a disk that drops such blocks, rule 5 can break. Removing
   it would be safe for rule 5, but would lose bytes that the drive may never give again.
-- **Does one failure make a folder or a file unreachable, for rule 2?** Today it does, even if it was
-  Ctrl-C during a slow listing. Its second chance then comes by priority among the bad stretches, and
-  could instead come before them all.
 
 ## Rules that must always hold
 1. Bytes that were recovered are never replaced by a later failed read.
@@ -31,10 +28,13 @@
 7. Nothing on the failing drive is created, changed or removed.
 8. A run never ignores a new name that it sees in the top folder.
 9. Bytes in a copy are never lost because the journal forgot them.
+10. What has never been read gets its turn in a round before any bad stretch does.
 
 ## Other rules
-- A folder, a name or a file that can't be listed, examined or opened waits for the next round. Once
-  it can be, what's in it gets its first try before any other retry.
+- A folder, a name or a file that can't be listed, examined or opened waits for the next round, even
+  if the failure was Ctrl-C. Once it can be, what's in it gets its first try before any other retry.
+- What's found late starts from round 1. So its bad stretches catch up on the earlier rounds before
+  the round in which it was found goes on.
 - An attempt that fails, or takes over a quarter of a second, is saved at once. Quick successes are
   saved each second, so a kill or a power cut may have the last second's reads done again.
 - A slow read that's cut off by Ctrl-C, a kill or a power cut counts as a failure. So does one whose

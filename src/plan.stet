@@ -15,8 +15,8 @@ table piece_size(failures: Size) -> Size {
   else => 4 << 10
 }
 
-// The next thing to do for one entry.
-pub data Step { task: Task, round: Size, is_skipped: Bool = false }
+// The next thing to do for one entry. It `is_reread` if it's a read of bytes that have failed.
+pub data Step { task: Task, round: Size, is_reread: Bool = false, is_skipped: Bool = false }
 
 spec fn is_untried(stretch: Stretch) -> Bool {
   stretch.status is :missing(gap) and gap.failures == 0
@@ -80,8 +80,10 @@ spec fn is_narrow_enough(span: Span, failures: Int) -> Bool {
   span.size() <= if failures >= 2 { 4_096 } else if failures == 1 { 65_536 } else { 1_048_576 }
 }
 
-// Of its bytes that have failed least, only skipped ones are left.
+// Of its bytes that have failed least, only skipped ones are left. That doesn't count against an
+// unread file that wouldn't open.
 spec fn is_put_off(entry: Entry) -> Bool {
+  if entry.held_until > 0 and is_unread(entry) { return false }
   entry.content is :file(file) and any stretch in file.coverage.stretches {
     stretch.status is :missing(skipped) and every other in file.coverage.stretches {
       if other.status is :missing(gap) and not gap.is_skipped { gap.failures > skipped.failures }
@@ -130,12 +132,16 @@ fn is_easier(a: Gap, b: Gap) -> Bool { (a.failures, a.is_skipped) < (b.failures,
 
 fn next_step(entry: Entry) -> Step? {
   claim awaits_first_try(entry) == (result is some(step) and step.round == 0)
-  claim if result is some(step) { reads_a_gap(step.task, entry, only_untried: step.round == 0) }
+  claim if result is some(step) {
+    reads_a_gap(step.task, entry, only_untried: not step.is_reread)
+  }
+
   claim if result is some(step) { suits(step.task, entry, step.round) }
   claim every round: Int {
     is_due(entry, round) == (result is some(step) and step.round <= round)
   }
 
+  claim if result is some(step) { step.is_reread != is_unread(entry) }
   claim if result is some(step) { step.is_skipped == is_put_off(entry) }
 
   match entry.content {
@@ -145,7 +151,9 @@ fn next_step(entry: Entry) -> Step? {
       (span, gap) = try easiest_gap(file.coverage)
       piece = Span { ..span, end: min(span.end, span.start + piece_size(gap.failures)) }
       round = max(entry.held_until, gap.failures)
-      Step { task: :read(piece), round, is_skipped: gap.is_skipped }
+      is_reread = gap.failures > 0
+      is_skipped = gap.is_skipped and (is_reread or round == 0)
+      Step { task: :read(piece), round, is_reread, is_skipped }
     }
     :folder(true) | :link(_) | :special => none
   }
@@ -159,7 +167,9 @@ spec fn is_fair_turn(turn: Turn?, entry: Entry) -> Bool {
 
 spec fn is_ranked(turn: Turn?, entry: Entry, priorities: Priorities) -> Bool {
   if turn is some(given) {
-    given.is_skipped == is_put_off(entry) and given.rank == rank_of(entry, priorities)
+    given.is_reread != is_unread(entry)
+      and given.is_skipped == is_put_off(entry)
+      and given.rank == rank_of(entry, priorities)
   }
 }
 
@@ -169,7 +179,7 @@ fn turn_of(entry: Entry, priorities: Priorities) -> Turn? {
 
   step = try next_step(entry)
   rank = priorities.rank(entry.path, may_be_folder: entry.content is :unknown(true) | :folder(_))
-  Turn { round: step.round, is_skipped: step.is_skipped, rank }
+  Turn { round: step.round, is_reread: step.is_reread, is_skipped: step.is_skipped, rank }
 }
 
 pub type Plan { pub readonly catalog: Catalog, pub readonly priorities: Priorities, queue: Queue }
@@ -269,11 +279,11 @@ pub fn Plan.next(self, tries: Int) -> Job? {
       and reads_a_gap(job.task, @catalog.entries[job.entry], only_untried: true)
   }
 
-  // Within a round, what was skipped comes last, and otherwise the priorities decide.
+  // Apart from that, what was skipped comes last in a round, and otherwise the priorities decide.
   claim if result is some(job) {
     chosen = @catalog.entries[job.entry]
     every other in @catalog.entries {
-      if is_due(other, job.round) {
+      if is_due(other, job.round) and is_unread(other) == is_unread(chosen) {
         if is_put_off(chosen) == is_put_off(other) {
           rank_of(chosen, @priorities) <= rank_of(other, @priorities)
         } else {
@@ -286,6 +296,10 @@ pub fn Plan.next(self, tries: Int) -> Job? {
   id = try @queue.first()
   step = next_step(@catalog.entries[id]) else panic("only an entry with work left has a turn")
   if step.round >= tries { return none }
+  prove every other in @catalog.entries {
+    if is_unread(other) and other.held_until <= step.round { is_due(other, step.round) }
+  }
+
   Job { entry: id, task: step.task, round: step.round }
 }
 

@@ -1,5 +1,5 @@
 import ./events { Name, Outcome }
-import ./samples { file_of, tried }
+import ./samples { file_of, found, reading, tried }
 
 const block = 4096
 
@@ -92,6 +92,32 @@ test "one bad block is narrowed down in three rounds, and then retried" {
 test "a file that never opens costs one read for each try" {
   var plan = plan_with("")
   expect plan.carry_out([Sample { path: "a", length: 1 << 40, failed_opens: 99 }]).size == 4
+}
+
+test "what has never been read comes first in a later round, by priority, even if it was skipped" {
+  var plan = plan_with("/bad\n/skipped\n/name\n/folder")
+  paths = ["folder", "name", "skipped", "bad"]
+  plan.apply(found(0, paths))
+  plan.apply(tried(0, :list, :listed))
+  plan.apply(tried(1, :inspect, :inspected(:folder)))
+  plan.apply(tried(1, :list, :unreachable(:hung)))
+  plan.apply(tried(2, :inspect, :unreachable(:hung)))
+  for id in 3..=4 { plan.apply(tried(id, :inspect, :inspected(file_of(20)))) }
+  plan.apply(tried(3, reading(0, 10), :unreadable(:hung)))
+  plan.apply(:skipped(3, Span { start: 10, end: 20 }))
+  plan.apply(tried(3, reading(10, 20), :unreachable(:hung)))
+  plan.apply(tried(4, reading(0, 20), :unreadable(:hung)))
+  expect plan.next(1) is none
+
+  var order = List<Text>()
+  while plan.next(3) is some(job) {
+    order.push(plan.catalog.entries[job.entry].path)
+    plan.apply(tried(job.entry, job.task, :unreachable(:hung), job.round))
+  }
+
+  // In round 3, "bad" has failed to open too, but none of its bytes is untried.
+  round: List<Text> = ["skipped", "name", "folder", "bad"]
+  expect order == round + round
 }
 
 type BlockNumber = Int where 0 <= it < 1000

@@ -2,13 +2,16 @@
 import sorted { SortedMap }
 import ./events { EntryId }
 
-// The fields are compared in this order. So no priority brings a retry before a first try, and
-// within a round, what was skipped waits until all the easier data has been taken.
-pub data Turn { round: Size, is_skipped: Bool, rank: Int }
+// The fields are compared in this order. So no priority brings a retry before a first try. Within
+// a round, bad stretches wait for what has never been read, and what was skipped waits until all
+// the easier data has been taken.
+pub data Turn { round: Size, is_reread: Bool, is_skipped: Bool, rank: Int }
 
-type Place = (Size, Bool, Int, EntryId)
+type Place = (Size, Bool, Bool, Int, EntryId)
 
-fn place_of(turn: Turn, id: EntryId) -> Place { (turn.round, turn.is_skipped, turn.rank, id) }
+fn place_of(turn: Turn, id: EntryId) -> Place {
+  (turn.round, turn.is_reread, turn.is_skipped, turn.rank, id)
+}
 
 pub type Queue { pub readonly turns: List<Turn?>, order: SortedMap<Place, ()> }
   claim @order.is_valid()
@@ -18,9 +21,9 @@ pub type Queue { pub readonly turns: List<Turn?>, order: SortedMap<Place, ()> }
     }
   }
   claim every held in @order.entries() {
-    held.key.3 < @turns.size
-      and @turns[held.key.3] is some(turn)
-      and held.key == place_of(turn, held.key.3)
+    held.key.4 < @turns.size
+      and @turns[held.key.4] is some(turn)
+      and held.key == place_of(turn, held.key.4)
   }
 
 pub fn Queue.new() -> Queue {
@@ -63,10 +66,11 @@ pub fn Queue.first(self) -> EntryId? {
   claim if result is some(id) and @turns[id] is some(first) {
     every turn in @turns {
       if turn is some(other) and other.round == first.round {
-        (first.is_skipped, first.rank) <= (other.is_skipped, other.rank)
+        (first.is_reread, first.is_skipped, first.rank)
+          <= (other.is_reread, other.is_skipped, other.rank)
       }
     }
   }
 
-  (try @order.first()).key.3
+  (try @order.first()).key.4
 }
