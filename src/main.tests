@@ -85,6 +85,14 @@ test "what can't be listed, examined or opened doesn't hold up the rest" with sc
   })
 }
 
+test "a rescue onto the source's own file system is warned of, and goes on" with scenarios {
+  with_drive(() => {
+    result = run_rescue()
+    expect result.exit_code == 0 and result.stderr.count("same file system") == 1
+    expect_all_rescued()
+  })
+}
+
 fn refusal(arguments: Str) -> Text {
   result = run_command("run {arguments}")
   expect result.exit_code == 2 and result.stdout.is_empty()
