@@ -93,6 +93,39 @@ test "a rescue onto the source's own file system is warned of, and goes on" with
   })
 }
 
+fn mount(path: Str) {
+  scenarios.main_host().edit_disk(disk => {
+    disk.folders[path] = true
+    disk.mount(path)
+  })
+}
+
+test "each run warns once, before it copies, just if the file system is the same" with scenarios {
+  on_machine(main, [("old/drive/a", "text"), ("old/x", ""), ("new/x", "")], () => {
+    scenarios.main_host().run_function(() => {
+      file_details.make_symlink("../old", "new/back")
+      file_details.make_symlink("../new", "old/forth")
+    })
+
+    mounted = each("", "old", "new", "old/drive")
+    if not mounted.is_empty() { mount(mounted) }
+    (to, is_beside) =
+      each(("old/to", true), ("new/back/a/to", true), ("new/a/to", false), ("old/forth/to", false))
+    warnings = if mounted.is_empty() or (is_beside and mounted != "old/drive") { 1 } else { 0 }
+
+    // The first run has failures, after each of which it asks for the drive again.
+    write_file("faults", "hang read a 0")
+    process = start_command("run old/drive --to {to} --tries 2")
+    wait(5s)
+    expect process.stderr().count("same file system") == warnings
+    expect process.wait_for_exit(1m) == 1 and process.stderr().count("same file system") == warnings
+
+    write_file("faults", "")
+    later = run_command("run old/drive --to {to}")
+    expect later.exit_code == 0 and later.stderr.count("same file system") == warnings
+  })
+}
+
 fn refusal(arguments: Str) -> Text {
   result = run_command("run {arguments}")
   expect result.exit_code == 2 and result.stdout.is_empty()
