@@ -67,6 +67,8 @@
 - A file keeps its modification time and its permissions, less the umask, and its new owner can
   always read and write it. Owners, and folders' times and permissions, aren't kept, so a new
   destination is private to the user.
+- The warning about the same file system goes by device number, and only comes from a run that isn't
+  refused. Another partition of the same drive, or another Btrfs subvolume, gets none.
 - A run is refused if the source and the destination overlap, if another run has the destination, if
   that has a rescue's files but no journal of a run, or if it's the rescue of another path and
   `--moved` isn't given.

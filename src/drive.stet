@@ -3,7 +3,7 @@ import exec { any_argument }
 import net
 import tasks
 import ./events { Name, Trouble }
-import ./protocol { Reply, Request }
+import ./protocol { Reply, Request, Source }
 
 type Reader { child: exec.Child, input: net.ConnId, output: net.ConnId, received: List<u8> = [] }
 
@@ -90,14 +90,14 @@ pub data Absent { trouble: Trouble }
 // A drive that has just stalled may need a while before it answers anything.
 const probes = 5
 
-// Returns the source's real path, if it's there.
-pub fn Drive.probe(edit self, keep_waiting: fn() -> Bool) -> Text {
+// Says where the source is, if it's there.
+pub fn Drive.probe(edit self, keep_waiting: fn() -> Bool) -> Source {
   var tried = 0
   loop {
     @send(:probe)
     tried += 1
     match @next_reply(keep_waiting) {
-      :present(real_path) => return real_path
+      :present(source) => return source
       :failed(trouble) => if tried == probes or trouble is :interrupted { fail Absent { trouble } }
       else => panic("a probe gets no other reply")
     }

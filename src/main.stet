@@ -212,11 +212,16 @@ fn rescue(source: Path, to: Path, options: Options, edit interrupt: Interrupt) -
   }
 
   var drive = Drive.new(source, to, options.timeout)
-  real_source = drive.probe(() => not interrupt.has_come()) catch drive.Absent(absent) {
+  found = drive.probe(() => not interrupt.has_come()) catch drive.Absent(absent) {
     fail Refusal { message: "can't rescue {quoted("{source}")}: {absent.trouble.words()}" }
   }
 
-  var session = open_session(to, real_source, priorities, options.moved, edit drive, edit interrupt)
+  var session =
+    open_session(to, found.real_path, priorities, options.moved, edit drive, edit interrupt)
+  if io.stat(to)?.device == found.device {
+    say("the destination is on the same file system as the source. Another disk would be safer")
+  }
+
   if session.plan.next(options.tries) is none {
     say("nothing was left to try, so nothing was read; another drive needs its own destination")
   }

@@ -36,6 +36,7 @@ fn expect_all_rescued() {
 
 test "a healthy drive is copied whole" with scenarios {
   with_drive(() => {
+    mount("drive")
     summary = "Files: 3 whole, 0 incomplete. Bytes: 100,012 recovered, 0 missing.\n"
     expect run_rescue() == CommandResult { stdout: summary }
     expect_all_rescued()
@@ -59,6 +60,7 @@ test "a block that fails or hangs is all that's lost" with scenarios {
 
 test "a later run tries only what's missing, and only if it has more tries" with scenarios {
   with_drive(() => {
+    mount("drive")
     write_file("faults", "fail read mapa.png 70000")
     expect run_rescue().exit_code == 1
 
@@ -340,6 +342,7 @@ test "no run changes a rescue's files unless the journal knows of a run" with sc
 
 test "a read that was hanging when the power went is remembered" with scenarios {
   with_drive(() => {
+    mount("drive")
     write_file("faults", "hang read mapa.png 0")
     _ = start_command("run drive --to to")
     wait(5s)
@@ -370,6 +373,7 @@ test "a listing that was hanging when the power went waits for the next round" w
 
 test "a slow read that succeeds is saved at once" with scenarios {
   with_drive(() => {
+    mount("drive")
     write_file("faults", "500 read mapa.png 0\nhang inspect vazio")
     _ = start_command("run drive --to to")
     wait(650ms)
@@ -839,6 +843,7 @@ test "a folder that failed to list once comes before a more important bad stretc
 
 test "what has been moved out of the tree isn't read again" with scenarios {
   with_drive(() => {
+    mount("drive")
     expect run_rescue().exit_code == 0
     move("to/rescued", "handed_on")
     expect run_rescue("--tries 9") is CommandResult { exit_code: 0, stderr, .. }

@@ -9,12 +9,15 @@ pub type Request =
   | inspect(path: Text)
   | read(path: Text, Version, Span)
 
+// `device` tells its file system from the others that are mounted.
+pub data Source { real_path: Text, device: Int }
+
 // A request gets one final reply. Before it, `names` and `opened` say how far it has come, so that
 // the progress isn't lost if the reader then hangs.
 pub type Reply =
   | names(List<Name>)
   | opened
-  | present(real_path: Text)
+  | present(Source)
   | listed
   | inspected(Finding)
   | bytes(List<u8>)

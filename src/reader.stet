@@ -6,7 +6,7 @@ import system
 import unix { FileInfo }
 import ./coverage { Span }
 import ./events { Finding, Name, Permissions, Trouble, Version }
-import ./protocol { Reply, Request }
+import ./protocol { Reply, Request, Source }
 
 // Passes each request on standard input to `handle`, until the input ends.
 pub fn each_request(handle: fn(Request) fails io.Error) {
@@ -52,7 +52,8 @@ fn carry_out(
       }
 
       check_is_mounted(names_seen: next_names(top, is_first: true).size)
-      :present(io.real_path(source))
+      device = file_details.metadata_of(top).device
+      :present(Source { real_path: io.real_path(source), device })
     }
     :list(path) => {
       if path.is_empty() {

@@ -77,7 +77,8 @@ test "a link is described, and never followed" {
 
 test "a source that's missing or empty isn't present" {
   io.make_folders("unmounted")
-  expect replies(:probe) == [:present("/here/drive")]
+  device = io.stat("drive")?.device else panic("it's there")
+  expect replies(:probe) == [:present(Source { real_path: "/here/drive", device })]
   expect replies(:probe, "unmounted") == [:failed(:error("it's empty"))]
   expect replies(:probe, "nowhere") is [:failed(_)]
 }
