@@ -144,6 +144,8 @@ pub fn Catalog.has_listed_top(self) -> Bool { @entries[0].content is :folder(tru
 
 // Those of the top folder's names that have no entry.
 pub fn Catalog.new_among(self, names: [Name]) -> List<Name> {
+  claim every name in names { result.has(name) or @has_name(0, name) }
+
   names.filter(name => not @paths.has(name.text))
 }
 

@@ -108,6 +108,15 @@ pub fn Drive.probe(edit self, keep_waiting: fn() -> Bool) -> Source {
 pub data Look { names: List<Name>, trouble: Trouble? }
 
 pub fn Drive.look_at_top(edit self, keep_waiting: fn() -> Bool) -> Look {
+  // However the listing ends, it has each name that the reader sent.
+  claim if succeeds {
+    every Drive.next_reply returned reply {
+      if reply is :names(sent) {
+        every name in sent { result.names.has(name) }
+      }
+    }
+  }
+
   var names = List<Name>()
   @send(:list(""))
   loop {

@@ -147,6 +147,12 @@ fn unaccounted_for(name: Str) -> Refusal {
 // Another drive that's mounted at the same path can only be told by its names. This isn't an
 // attempt, so it costs no try.
 fn new_names_at_top(catalog: Catalog, edit drive: Drive, edit interrupt: Interrupt) -> List<Name> {
+  claim if succeeds and catalog.entries[0].content is :folder(true) {
+    any Drive.look_at_top returned seen {
+      every name in seen.names { result.has(name) or catalog.has_name(0, name) }
+    }
+  }
+
   if not catalog.has_listed_top() { return [] }
 
   look = drive.look_at_top(() => not interrupt.has_come())
@@ -180,6 +186,11 @@ fn open_session(
   edit drive: Drive,
   edit interrupt: Interrupt,
 ) -> Session {
+  // A new name either stops the run before it has begun, or is passed on to join the rescue.
+  claim before Session.begin(_, _, joining) {
+    last new_names_at_top returned seen and joining == seen and (may_have_moved or seen.is_empty())
+  }
+
   prepare_destination(to)
   (journal, catalog) = Journal.open(to) catch error.Error { cause: :busy, .. } {
     fail Refusal { message: "another rescue is using that destination" }

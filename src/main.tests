@@ -474,6 +474,38 @@ test "another drive at the same path doesn't pass for the one that was rescued" 
   })
 }
 
+fn complete_run(source: Str, files: Int, bytes: Int, options: Str = "") -> Text {
+  result = run_command("run {source} --to to {options}")
+  expect result.exit_code == 0
+  expect result.stdout
+    == "Files: {files} whole, 0 incomplete. Bytes: {bytes} recovered, 0 missing.\n"
+  result.stderr
+}
+
+test "new names at the top join with --moved, and deeper ones aren't noticed" with scenarios {
+  on_machine(main, [("drive/atas/jan.txt", "hello\n"), ("drive/mapa.txt", "rua A")], () => {
+    expect complete_run("drive", files: 2, bytes: 11).contains("same file system")
+    expect complete_run("drive", files: 2, bytes: 11).contains("nothing was read")
+
+    write_file("drive/novo/b.txt", "1234567")
+    write_file("drive/zeta.txt", "zz")
+    expect refusal("drive --to to").contains("novo")
+
+    write_file("to/incomplete/b.txt.4c79e06354f0b471.incomplete", "XXXXXXX")
+    _ = complete_run("drive", files: 4, bytes: 20, options: "--moved")
+    expect read_file("to/rescued/novo/b.txt") == "1234567"
+    expect read_file("to/rescued/zeta.txt") == "zz"
+    expect scenarios.main_host().run_function(() => io.list_names("to/incomplete")).is_empty()
+
+    write_file("drive/atas/fev.txt", "late\n")
+    expect complete_run("drive", files: 4, bytes: 20).contains("nothing was read")
+
+    write_file("other/mapa.txt", "rua A")
+    expect complete_run("other", files: 4, bytes: 20, options: "--moved")
+      .contains("nothing was read")
+  })
+}
+
 test "another source with a new name is refused for that name" with scenarios {
   with_drive(() => {
     expect run_rescue().exit_code == 0

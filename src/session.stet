@@ -105,6 +105,10 @@ pub data AlteredCopy { path: Text }
 // Settles whatever the last run left unfinished, and whatever has been done to its copies since.
 // `new_names` have appeared in the top folder, and join the rescue.
 pub fn Session.begin(edit self, source: Str, new_names: [Name]) {
+  claim if succeeds and not new_names.is_empty() {
+    any Session.note(_, event) returned _ { event is :found(0, names) and names == new_names }
+  }
+
   if @plan.catalog.stalled is some((job, at)) {
     outcome: Outcome = match job.task {
       :read(_) => :unreadable(:interrupted)
