@@ -1,22 +1,11 @@
 # Notes
 
 ## Open questions
-- **Where do incomplete files go?** The spec only says that they're clearly named. They're kept out
-  of the rescued tree, so that it can be handed on as it is, and so that a suffix can never collide
-  with a real name.
-- **Does priority outrank a first try?** No. A bad stretch of the most important file waits until
-  the least important file has had its first try, as the spec's second rule demands.
-- **When is a rescue over?** The spec doesn't say. Each byte gets `--tries` reads in all, counted
-  over every run, so running the same command again doesn't wear the drive any further.
-- **Should a run be refused on a drive that's mounted for writing?** Today it isn't, and rule 7 then
-  has two holes. Linux updates the access times of what's read, and Stet seems to have no O_NOATIME.
-  And a destination that's on the same drive, but outside the source folder, is accepted. Mounting
-  the drive read-only, as README.md says to, closes both.
-- **Should copies have checksums?** Without them, an edit that keeps a copy's length reaches
-  `rescued/` as if it were the original. With them, each copy would be read back before it moves.
-- **What should happen to a copy whose sync failed, if it can't be replaced either?** Today it's kept
-  and the next run goes on with it, so on a disk that drops such blocks, rule 5 can break. Removing
-  it would be safe for rule 5, but would lose bytes that the drive may never give again.
+- **What if the journal forgets that a lost copy was replaced?** It then takes the new copy for the
+  old one, so zeros can count as recovered, against rule 5. Without checksums, the two look alike.
+- **Does rule 10 reach across rounds?** Today it doesn't. What's found late starts from round 1, so
+  if a folder is first listed in round 3, the round 2 retries of its files come before another
+  folder's third listing. The other order would let a later round overtake an earlier one.
 
 ## Rules that must always hold
 1. Bytes that were recovered are never replaced by a later failed read.
@@ -24,8 +13,10 @@
 3. A file's recovered and missing ranges add up exactly to its length.
 4. A file under its own name in the rescued tree is whole. Any other copy is named as incomplete.
 5. The map never calls a byte recovered unless it's safe on the destination, even after a power cut.
+   README.md gives the limits of that.
 6. A read that hangs can't hang the rescue, and the next run remembers that it was tried.
-7. Nothing on the failing drive is created, changed or removed.
+7. Nothing on the failing drive is created, changed or removed. A writable mount isn't refused, so
+   that leaves out access times, and a destination that the user puts there.
 8. A run never ignores a new name that it sees in the top folder.
 9. Bytes in a copy are never lost because the journal forgot them.
 10. What has never been read gets its turn in a round before any bad stretch does.
@@ -33,8 +24,6 @@
 ## Other rules
 - A folder, a name or a file that can't be listed, examined or opened waits for the next round, even
   if the failure was Ctrl-C. Once it can be, what's in it gets its first try before any other retry.
-- What's found late starts from round 1. So its bad stretches catch up on the earlier rounds before
-  the round in which it was found goes on.
 - An attempt that fails, or takes over a quarter of a second, is saved at once. Quick successes are
   saved each second, so a kill or a power cut may have the last second's reads done again.
 - A slow read that's cut off by Ctrl-C, a kill or a power cut counts as a failure. So does one whose
@@ -57,6 +46,8 @@
 - A copy of another length is replaced then, and so is one from before its file started over. That's
   known by its time. One with the very time of the file as it is now counts as that version's, and
   is kept.
+- If the journal forgets that a file is in `rescued/`, the file is read again, and finds its name
+  taken. It's then "not moved", until the one in the tree is moved away.
 - A run looks at the top folder's names once, as it starts, so one that appears later is left to the
   next run. Names that have gone are no reason to refuse.
 - That look isn't an attempt. It isn't in the history, costs no try, and isn't remembered if it hangs.
