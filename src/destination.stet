@@ -136,8 +136,16 @@ fn Destination.metadata(self, name: Str) -> Metadata {
 }
 
 fn Destination.create(self, name: Str, file: File) -> io.File {
-  @top.remove(name, durable: false)
-  target = @top.create_new(name, replacing: none, mode: mode_for(file))
+  mode = mode_for(file)
+  target = @top.create_new(
+    name,
+    replacing: none,
+    mode: mode,
+  ) catch io.Error { reason: :exists, .. } {
+    @top.remove(name, durable: false)
+    @top.create_new(name, replacing: none, mode: mode)
+  }
+
   target.resize(file.version.length) catch e {
     @top.remove(name, durable: false)
     fail e
