@@ -1,15 +1,14 @@
 # Notes
 
 ## Open questions
-- **What if the journal forgets that a lost copy was replaced?** It then takes the new copy for the
-  old one, so zeros can count as recovered, against rule 5. Without checksums, the two look alike.
-- **Does rule 10 reach across rounds?** Today it doesn't. What's found late starts from round 1, so
-  if a folder is first listed in round 3, the round 2 retries of its files come before another
-  folder's third listing. The other order would let a later round overtake an earlier one.
+- **Should the forecast look at the copies?** It's to go by the records, and also to be exact. A run
+  starts a file over if its copy has been removed, which the records don't yet say. So today the
+  forecast checks that each copy is there, and counts a file that has lost its copy as a name.
 
 ## Rules that must always hold
 1. Bytes that were recovered are never replaced by a later failed read.
-2. Every file that can be reached gets a first try before any bad stretch is retried.
+2. Every file that can be reached, and isn't left out, gets a first try before any bad stretch is
+   retried.
 3. A file's recovered and missing ranges add up exactly to its length.
 4. A file under its own name in the rescued tree is whole. Any other copy is named as incomplete.
 5. The map never calls a byte recovered unless it's safe on the destination, even after a power cut.
@@ -19,7 +18,12 @@
    that leaves out access times, and a destination that the user puts there.
 8. A run never ignores a new name that it sees in the top folder.
 9. Bytes in a copy are never lost because the journal forgot them.
-10. What has never been read gets its turn in a round before any bad stretch does.
+10. What has never been read gets its turn in a round before any bad stretch does, if it has a try
+    left. That doesn't reach across rounds.
+11. Nothing is attempted beyond its own tries, so what's left out is never touched.
+12. Leaving something out never costs a recovered byte, or lets it pass for rescued.
+13. The forecast is exactly what a run would attempt if the drive stayed connected and files opened,
+    but every read, listing and examination failed.
 
 ## Other rules
 - A folder, a name or a file that can't be listed, examined or opened waits for the next round, even
@@ -65,3 +69,17 @@
   `--moved` isn't given.
 - In the priorities, blank lines and those that begin with `#` are ignored. They may change from run
   to run. A line that matches nothing is reported at the end.
+- In the limits, the number is plain digits, and a tab counts as a space. A line that matches nothing
+  is reported by a forecast too. `/` alone matches nothing, so write `*` for everything.
+- The top folder gets the most of `--tries` and of every line, so it's never left out. That number is
+  the last round that a run announces, as in "round 5 of 8".
+- A name that may be a folder can be examined for the sake of what might be inside it. If it turns
+  out to be a file, it has only its own tries from then on.
+- Limits only hold back work on the drive. A whole file that gets 0 tries still moves to the tree, and
+  an incomplete one's copy is still checked. If that's gone, the file becomes a name that's left out.
+- What's let in again goes on from its own round. So a file that had failed to open before it was
+  left out still waits for the round after that failure.
+- A refused run's limits don't count as the latest.
+- A forecast takes a slow attempt that has no outcome yet as failed, as the next run would, and doesn't
+  count it. The look at the top folder, and the checks that the drive is there, aren't counted either.
+- A forecast doesn't say whether the run would be refused. Among equal counts, `"."` comes first.
