@@ -1,45 +1,12 @@
 // The user's list of what matters most: one pattern on each line, the most important first.
-import glob
-import system
-import unicode
+import ./patterns { Pattern, spelled_plainly }
 
-data Priority { line: Text, pattern: glob.Pattern }
-
-pub type Priorities { list: List<Priority> = [] }
+pub type Priorities { list: List<Pattern> = [] }
 
 pub fn Priorities.empty() -> Priorities { Priorities {} }
 
-pub data BadPattern { line_number: Int, reason: Text }
-
-// The same name may be stored in capitals by Windows, or with its accents apart by a Mac.
-fn spelled_plainly(text: Str) -> Text { unicode.nfc(unicode.lower(text)) }
-
 pub fn Priorities.parse(text: Str) -> Priorities {
-  var list = List<Priority>()
-  for index, raw_line in text.trim_prefix("\u{feff}").lines() {
-    line = raw_line.trim()
-    if line.is_empty() or line.starts_with("#") { continue }
-
-    options = glob.Options { max_pattern_bytes: system.no_limit }
-    pattern = glob.Pattern.read(spelled_plainly(line.trim_suffix("/")), options) catch e {
-      fail BadPattern { line_number: index + 1, reason: "{e}" }
-    }
-
-    list.push(Priority { line, pattern })
-  }
-
-  Priorities { list }
-}
-
-// A pattern that matches a folder covers all that's below it.
-fn Priority.covers(self, plain_path: Str) -> Bool {
-  var path = plain_path
-  while not @pattern.matches(path) {
-    (parent, some(_)) = path.cut_last('/') else return false
-    path = parent
-  }
-
-  true
+  Priorities { list: patterns.lines_of(text).map(line => Pattern.read(line.text, line)) }
 }
 
 // Lower ranks are rescued first. Each pattern has two: one for what it covers, and the next for
@@ -56,7 +23,7 @@ pub fn Priorities.rank(self, path: Str, may_be_folder: Bool) -> Int {
   claim every index, priority in @list {
     if 2 * index < result {
       (result == 2 * index + 1)
-        == (may_be_folder and priority.pattern.may_match_inside(spelled_plainly(path)))
+        == (may_be_folder and priority.may_match_inside(spelled_plainly(path)))
     }
   }
 
@@ -65,7 +32,7 @@ pub fn Priorities.rank(self, path: Str, may_be_folder: Bool) -> Int {
   plain_path = spelled_plainly(path)
   for index, priority in @list {
     if priority.covers(plain_path) { return 2 * index }
-    if may_be_folder and priority.pattern.may_match_inside(plain_path) { return 2 * index + 1 }
+    if may_be_folder and priority.may_match_inside(plain_path) { return 2 * index + 1 }
   }
 
   2 * @list.size
@@ -73,7 +40,5 @@ pub fn Priorities.rank(self, path: Str, may_be_folder: Bool) -> Int {
 
 // The lines that match none of these paths, and so may be mistyped.
 pub fn Priorities.unmatched(self, paths: [Str]) -> List<Text> {
-  @list
-    .filter(priority => not paths.any(path => priority.pattern.matches(spelled_plainly(path))))
-    .map(priority => priority.line)
+  @list.filter(priority => not priority.matches_any(paths)).map(priority => priority.line)
 }

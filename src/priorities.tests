@@ -22,4 +22,4 @@ test "lines that match nothing are named" {
   expect Priorities.parse("atas\nmaps").unmatched(["Atas", "mapas"]) == ["maps"]
 }
 
-expect Priorities.parse("a\n!b") fails BadPattern { line_number: 2, .. }
+expect Priorities.parse("a\n!b") fails patterns.BadLine { line_number: 2, .. }
