@@ -10,6 +10,7 @@ import ./drive { Drive }
 import ./events { Attempt, Name }
 import ./interrupt { Interrupt }
 import ./journal { Journal }
+import ./limits { Limits, Tries }
 import ./plan { Plan }
 import ./priorities { Priorities }
 import ./reader
@@ -26,13 +27,13 @@ type Command =
 data Options {
   to: cli.File,            // the folder to rescue into, on another disk
   priorities: cli.File?,   // a file of patterns, one on each line, the most important first
+  limits: cli.File?,       // a file with a number of tries and a pattern on each line
   timeout: Timeout = 10s,  // how long to wait for one read
   tries: Tries = 4,        // how often to try each byte, counting earlier runs
   moved: Bool,             // go on although the source is mounted somewhere else, or has new names
 }
 
 type Timeout = Duration where it > 0s, "has to be more than 0s"
-type Tries = Int where it >= 1, "has to be at least 1"
 
 Command is cli.Cli
 Options is cli.Cli { to as "--to FOLDER" }
@@ -121,6 +122,23 @@ fn read_priorities(file: Path) -> Priorities {
   }
 }
 
+fn read_limits(file: Path, otherwise: Tries) -> Limits {
+  text = io.read_text(file) catch e { fail Refusal { message: "can't read the limits: {e}" } }
+  Limits.parse(text, otherwise) catch e {
+    fail Refusal { message: "line {e.line_number} of the limits: {e.reason}" }
+  }
+}
+
+fn limits_from(file: cli.File?, tries: Tries) -> Limits {
+  if file is some(given) { read_limits(given.path(), tries) } else { Limits.same_for_all(tries) }
+}
+
+fn report_unmatched(limits: Limits, catalog: Catalog) {
+  for line in limits.unmatched(catalog.entries) {
+    say("nothing that was found matches the limit {quoted(line)}")
+  }
+}
+
 // A new destination is private, since the permissions of the source's folders aren't kept.
 fn prepare_destination(to: Path) {
   if not io.exists(to) { io.make_private_folders(to) }
@@ -182,6 +200,7 @@ fn open_session(
   to: Path,
   source: Str,
   take priorities: Priorities,
+  take limits: Limits,
   may_have_moved: Bool,
   edit drive: Drive,
   edit interrupt: Interrupt,
@@ -202,7 +221,7 @@ fn open_session(
     check_is_same_folder(catalog.source else source, source, new_names)
   }
 
-  var session = Session.new(Plan.new(catalog, priorities), journal, Destination.open(to))
+  var session = Session.new(Plan.new(catalog, priorities, limits), journal, Destination.open(to))
   session.begin(source, new_names) catch AlteredCopy(altered) {
     fail Refusal {
       message: "{quoted(altered.path)} has been altered. Move it away to have its file read again",
@@ -222,26 +241,27 @@ fn rescue(source: Path, to: Path, options: Options, edit interrupt: Interrupt) -
     Priorities.empty()
   }
 
+  limits = limits_from(options.limits, options.tries)
   var drive = Drive.new(source, to, options.timeout)
   found = drive.probe(() => not interrupt.has_come()) catch drive.Absent(absent) {
     fail Refusal { message: "can't rescue {quoted("{source}")}: {absent.trouble.words()}" }
   }
 
   var session =
-    open_session(to, found.real_path, priorities, options.moved, edit drive, edit interrupt)
+    open_session(to, found.real_path, priorities, limits, options.moved, edit drive, edit interrupt)
   if io.stat(to)?.device == found.device {
     say("the destination is on the same file system as the source. Another disk would be safer")
   }
 
-  if session.plan.next(options.tries) is none {
+  if session.plan.next() is none {
     say("nothing was left to try, so nothing was read; another drive needs its own destination")
   }
 
   // The last one may describe a copy that's about to be replaced.
   save_map(session.plan.catalog, to)
-  halt = session.work(edit drive, options.tries, edit interrupt)
+  halt = session.work(edit drive, edit interrupt)
   session.finish()
-  conclude(session.plan, to, halt, options.tries)
+  conclude(session.plan, to, halt, options)
 }
 
 fn save_map(catalog: Catalog, to: Path) {
@@ -251,7 +271,7 @@ fn save_map(catalog: Catalog, to: Path) {
   io.save("{to}/missing.txt", report.map(catalog))
 }
 
-fn conclude(plan: Plan, to: Path, halt: Halt, tries: Int) -> Ending {
+fn conclude(plan: Plan, to: Path, halt: Halt, options: Options) -> Ending {
   claim if succeeds { save_map(catalog: plan.catalog) returned _ }
 
   // It only exits with 0 if everything that was found is whole and in the tree.
@@ -276,8 +296,16 @@ fn conclude(plan: Plan, to: Path, halt: Halt, tries: Int) -> Ending {
         say("nothing that was found matches the priority {quoted(line)}")
       }
 
+      report_unmatched(plan.limits, plan.catalog)
       if totals.is_complete() { return :complete }
-      Console.print("To try again, run it with more than --tries {tries}.")
+      Console.print(
+        if options.limits is none {
+          "To try again, run it with more than --tries {options.tries}."
+        } else {
+          "To try again, raise --tries or the limits."
+        }
+      )
+
       return :incomplete
     }
   }

@@ -143,6 +143,8 @@ test "a mistaken command is refused before anything is written" with scenarios {
     expect refusal("drive/atas --to drive").contains("it overlaps the destination")
     expect refusal("drive --to mine").contains("already has \"missing.txt\"")
     expect refusal("drive --to to --priorities wishes").contains("line 2 of the priorities")
+    expect refusal("drive --to to --limits wishes").contains("line 1 of the limits")
+    expect refusal("drive --to to --limits nowhere").contains("can't read the limits")
     expect refusal("drive --to to --tries 0").contains("at least 1")
     expect refusal("drive --to to --timeout 0s").contains("more than 0s")
     expect not scenarios.main_host().edit_disk(disk => {
@@ -1115,5 +1117,29 @@ test "however the drive fails and the runs end, the map is true and nothing is l
     write_file("faults", "")
     expect run_rescue("--tries 5").exit_code == 0
     for (path, contents) in source { expect read_file_bytes("to/rescued/{path}") == contents }
+  })
+}
+
+fn run_with_limits(limits: Str, options: Str = "") -> CommandResult {
+  write_file("limits", limits)
+  run_rescue("--limits limits {options}")
+}
+
+fn attempts_on(path: Str) -> Int { attempts().count(line => line.contains(" \"{path}\"")) }
+
+test "each thing gets its own tries, counting earlier runs, and only for that run" with scenarios {
+  with_drive(() => {
+    write_file("faults", "fail open atas/junho.txt\nfail inspect mapa.png\nfail inspect vazio")
+    _ = run_rescue("--tries 1")
+    result = run_with_limits("6 /atas\n2 *.png\n3 /mapsa")
+    expect result.exit_code == 1
+    expect result.stdout.ends_with("\nTo try again, raise --tries or the limits.\n")
+    expect result.stderr.contains("round 6 of 6") and result.stderr.count("matches") == 1
+    expect result.stderr.contains("matches the limit \"3 /mapsa\"")
+    paths = ["atas/junho.txt", "mapa.png", "vazio"]
+    expect paths.map(path => attempts_on(path)) == [1 + 6, 2, 4]
+
+    expect run_rescue().stdout.ends_with("\nTo try again, run it with more than --tries 4.\n")
+    expect paths.map(path => attempts_on(path)) == [1 + 6, 4, 4]
   })
 }

@@ -2,6 +2,7 @@
 import ./catalog { Catalog, Entry }
 import ./coverage { Coverage, Gap, Span, Stretch }
 import ./events { Attempt, Event, Job, Task }
+import ./limits { Limits }
 import ./priorities { Priorities }
 import ./queue { Queue, Turn }
 
@@ -61,6 +62,10 @@ spec fn is_due(entry: Entry, round: Int) -> Bool {
     }
     :link(_) | :special => false
   }
+}
+
+spec fn has_tries_left(entry: Entry, limits: Limits) -> Bool {
+  is_due(entry, limits.tries_for(entry) - 1)
 }
 
 // The task is what the entry needs, and a read is of bytes that have failed at most `round` times.
@@ -159,10 +164,12 @@ fn next_step(entry: Entry) -> Step? {
   }
 }
 
-spec fn is_fair_turn(turn: Turn?, entry: Entry) -> Bool {
-  awaits_first_try(entry) == (turn is some(given) and given.round == 0) and every round: Int {
-    is_due(entry, round) == (turn is some(given) and given.round <= round)
-  }
+spec fn is_fair_turn(turn: Turn?, entry: Entry, limits: Limits) -> Bool {
+  (turn is not none) == has_tries_left(entry, limits)
+    and if turn is some(given) {
+      awaits_first_try(entry) == (given.round == 0)
+        and every round: Int { is_due(entry, round) == (given.round <= round) }
+    }
 }
 
 spec fn is_ranked(turn: Turn?, entry: Entry, priorities: Priorities) -> Bool {
@@ -173,29 +180,42 @@ spec fn is_ranked(turn: Turn?, entry: Entry, priorities: Priorities) -> Bool {
   }
 }
 
-fn turn_of(entry: Entry, priorities: Priorities) -> Turn? {
-  claim is_fair_turn(result, entry)
+// What has no tries left gets no turn, so it holds up nothing else.
+fn turn_of(entry: Entry, priorities: Priorities, limits: Limits) -> Turn? {
+  claim is_fair_turn(result, entry, limits)
   claim is_ranked(result, entry, priorities)
 
   step = try next_step(entry)
+  if step.round >= limits.tries_for(entry) { return none }
   rank = priorities.rank(entry.path, may_be_folder: entry.content is :unknown(true) | :folder(_))
   Turn { round: step.round, is_reread: step.is_reread, is_skipped: step.is_skipped, rank }
 }
 
-pub type Plan { pub readonly catalog: Catalog, pub readonly priorities: Priorities, queue: Queue }
+pub type Plan {
+  pub readonly catalog: Catalog,
+  pub readonly priorities: Priorities,
+  pub readonly limits: Limits,
+  queue: Queue,
+}
   claim @queue.turns.size == @catalog.entries.size
-  claim every id in 0..@queue.turns.size { is_fair_turn(@queue.turns[id], @catalog.entries[id]) }
+  claim every id in 0..@queue.turns.size {
+    is_fair_turn(@queue.turns[id], @catalog.entries[id], @limits)
+  }
   claim every id in 0..@queue.turns.size {
     is_ranked(@queue.turns[id], @catalog.entries[id], @priorities)
   }
 
-pub fn Plan.new(take catalog: Catalog, take priorities: Priorities) -> Plan {
+pub fn Plan.new(take catalog: Catalog, take priorities: Priorities, take limits: Limits) -> Plan {
+  claim identical(result.limits, limits)
+
   var queue = Queue.new()
-  for entry in catalog.entries { queue.push(turn_of(entry, priorities)) }
-  Plan { catalog, priorities, queue }
+  for entry in catalog.entries { queue.push(turn_of(entry, priorities, limits)) }
+  Plan { catalog, priorities, limits, queue }
 }
 
 pub fn Plan.apply(edit self, event: Event) {
+  claim identical(@limits, old @limits)
+
   // The catalog takes the event once, so its claims hold of a plan too.
   claim Catalog.apply.calls.size == 1
   claim before Catalog.apply(before, given) { identical(before, old @catalog) and given == event }
@@ -232,23 +252,28 @@ pub fn Plan.apply(edit self, event: Event) {
   subject = catalog.subject(event)
   proof awaits_by_bytes((old @catalog.entries)[subject])
   proof awaits_by_bytes(@catalog.entries[subject])
-  @queue.set(subject, turn_of(@catalog.entries[subject], @priorities))
+  @queue.set(subject, turn_of(@catalog.entries[subject], @priorities, @limits))
   for found in @queue.turns.size..@catalog.entries.size {
     // Every entry before this one already has the right turn.
     invariant @queue.turns.size == found
-    invariant every id in 0..found { is_fair_turn(@queue.turns[id], @catalog.entries[id]) }
+    invariant every id in 0..found {
+      is_fair_turn(@queue.turns[id], @catalog.entries[id], @limits)
+    }
+
     invariant every id in 0..found {
       is_ranked(@queue.turns[id], @catalog.entries[id], @priorities)
     }
 
-    @queue.push(turn_of(@catalog.entries[found], @priorities))
+    @queue.push(turn_of(@catalog.entries[found], @priorities, @limits))
   }
 }
 
-// Returns none when all that's left has been tried `tries` times.
-pub fn Plan.next(self, tries: Int) -> Job? {
-  // While anything awaits its first try, there's a job, and it's a first try.
-  claim if tries >= 1 and any entry in @catalog.entries { awaits_first_try(entry) } {
+// Returns none when all that's left has used up its tries.
+pub fn Plan.next(self) -> Job? {
+  // While anything that isn't left out awaits its first try, there's a job, and it's a first try.
+  claim if any entry in @catalog.entries {
+    awaits_first_try(entry) and @limits.tries_for(entry) >= 1
+  } {
     result is some(job)
       and awaits_first_try(@catalog.entries[job.entry])
       and reads_a_gap(job.task, @catalog.entries[job.entry], only_untried: true)
@@ -259,22 +284,27 @@ pub fn Plan.next(self, tries: Int) -> Job? {
     reads_a_gap(job.task, @catalog.entries[job.entry], only_untried: false)
   }
 
-  // It gives up only when nothing has a try left, and never goes past the last.
-  claim (result is not none) == any entry in @catalog.entries { is_due(entry, tries - 1) }
+  // It gives up only when nothing has a try left, and never goes past anything's own last.
+  claim (result is not none) == any entry in @catalog.entries { has_tries_left(entry, @limits) }
   claim if result is some(job) {
-    job.round < tries
+    job.round < @limits.tries_for(@catalog.entries[job.entry])
       and is_due(@catalog.entries[job.entry], job.round)
       and suits(job.task, @catalog.entries[job.entry], job.round)
   }
 
   // No round goes on while an earlier one has work left.
   claim if result is some(job) {
-    every entry in @catalog.entries { not is_due(entry, job.round - 1) }
+    every entry in @catalog.entries {
+      if has_tries_left(entry, @limits) { not is_due(entry, job.round - 1) }
+    }
   }
 
   // No bad stretch is tried while something that has never been read may have its turn.
-  claim if result is some(job)
-      and any other in @catalog.entries { is_unread(other) and other.held_until <= job.round } {
+  claim if result is some(job) and any other in @catalog.entries {
+    is_unread(other)
+      and other.held_until <= job.round
+      and other.held_until < @limits.tries_for(other)
+  } {
     is_unread(@catalog.entries[job.entry])
       and reads_a_gap(job.task, @catalog.entries[job.entry], only_untried: true)
   }
@@ -283,7 +313,9 @@ pub fn Plan.next(self, tries: Int) -> Job? {
   claim if result is some(job) {
     chosen = @catalog.entries[job.entry]
     every other in @catalog.entries {
-      if is_due(other, job.round) and is_unread(other) == is_unread(chosen) {
+      if has_tries_left(other, @limits)
+          and is_due(other, job.round)
+          and is_unread(other) == is_unread(chosen) {
         if is_put_off(chosen) == is_put_off(other) {
           rank_of(chosen, @priorities) <= rank_of(other, @priorities)
         } else {
@@ -295,9 +327,8 @@ pub fn Plan.next(self, tries: Int) -> Job? {
 
   id = try @queue.first()
   step = next_step(@catalog.entries[id]) else panic("only an entry with work left has a turn")
-  if step.round >= tries { return none }
   prove every other in @catalog.entries {
-    if is_unread(other) and other.held_until <= step.round { is_due(other, step.round) }
+    if is_unread(other) and other.held_until <= step.round { is_due(other, other.held_until) }
   }
 
   Job { entry: id, task: step.task, round: step.round }

@@ -1,4 +1,5 @@
 import ./events { Name, Outcome }
+import ./limits { Tries }
 import ./samples { file_of, found, reading, tried }
 
 const block = 4096
@@ -27,9 +28,9 @@ fn Sample.read(edit self, span: Span) -> Outcome {
 }
 
 // Carries out a whole rescue, and returns its reads.
-fn Plan.carry_out(edit self, take files: List<Sample>, tries: Int = 4) -> List<Read> {
+fn Plan.carry_out(edit self, take files: List<Sample>) -> List<Read> {
   var reads = List<Read>()
-  while @next(tries) is some(job) {
+  while @next() is some(job) {
     path = copy @catalog.entries[job.entry].path
     index = files.find_where(file => file.path == path)
     skip = @skip_after(job)
@@ -50,7 +51,13 @@ fn Plan.carry_out(edit self, take files: List<Sample>, tries: Int = 4) -> List<R
   reads
 }
 
-fn plan_with(priorities: Str) -> Plan { Plan.new(Catalog.new(), Priorities.parse(priorities)) }
+fn plan_with(priorities: Str, limits: Str = "", tries: Tries = 4) -> Plan {
+  Plan.new(Catalog.new(), Priorities.parse(priorities), Limits.parse(limits, tries))
+}
+
+fn Plan.next_run(self, limits: Str = "", tries: Tries = 4) -> Plan {
+  Plan.new(@catalog, @priorities, Limits.parse(limits, tries))
+}
 
 fn Plan.missing_blocks(self, path: Str) -> List<Int> {
   entry = @catalog.entries.first_where(each => each.path == path) else panic("it wasn't found")
@@ -73,9 +80,9 @@ test "important files come first, wherever they are" {
 }
 
 test "the stride doubles through a bad stretch, and the rest is read before going back" {
-  var plan = plan_with("")
+  var plan = plan_with("", tries: 1)
   bad_blocks = List.filled_by(8, i => 256 * (i + 1))
-  reads = plan.carry_out([Sample { path: "a", length: 17 << 20, bad_blocks }], tries: 1)
+  reads = plan.carry_out([Sample { path: "a", length: 17 << 20, bad_blocks }])
   expect reads.map(each => each.span.start >> 20)
     == [0, 1, 3, 7, 15, 16, 2, 4, 5, 6, 8, 9, 10, 11, 12, 13, 14]
 }
@@ -95,7 +102,7 @@ test "a file that never opens costs one read for each try" {
 }
 
 test "what has never been read comes first in a later round, by priority, even if it was skipped" {
-  var plan = plan_with("/bad\n/skipped\n/name\n/folder")
+  var plan = plan_with("/bad\n/skipped\n/name\n/folder", tries: 3)
   paths = ["folder", "name", "skipped", "bad"]
   plan.apply(found(0, paths))
   plan.apply(tried(0, :list, :listed))
@@ -107,10 +114,10 @@ test "what has never been read comes first in a later round, by priority, even i
   plan.apply(:skipped(3, Span { start: 10, end: 20 }))
   plan.apply(tried(3, reading(10, 20), :unreachable(:hung)))
   plan.apply(tried(4, reading(0, 20), :unreadable(:hung)))
-  expect plan.next(1) is none
+  expect plan.next_run(tries: 1).next() is none
 
   var order = List<Text>()
-  while plan.next(3) is some(job) {
+  while plan.next() is some(job) {
     order.push(plan.catalog.entries[job.entry].path)
     plan.apply(tried(job.entry, job.task, :unreachable(:hung), job.round))
   }
@@ -118,6 +125,22 @@ test "what has never been read comes first in a later round, by priority, even i
   // In round 3, "bad" has failed to open too, but none of its bytes is untried.
   round: List<Text> = ["skipped", "name", "folder", "bad"]
   expect order == round + round
+}
+
+test "what has no tries left holds up nothing else" {
+  var plan = plan_with("/out\n/once", limits: "0 out\n1 once\n6 often")
+  files = ["out", "once", "often", "plain"].map(path => Sample { path, length: 9, bad_blocks: [0] })
+  expect plan.carry_out(files).map(each => each.path).join(" ")
+    == "once often plain often plain often plain often plain often often"
+}
+
+test "what a later run lets in comes before any retry" {
+  var plan = plan_with("/bad", limits: "0 /lixo", tries: 1)
+  files = [Sample { path: "bad", length: 9, bad_blocks: [0] }, Sample { path: "lixo/a", length: 9 }]
+  expect plan.carry_out(files).map(each => each.path) == ["bad"]
+
+  plan = plan.next_run(tries: 2)
+  expect plan.carry_out(files).map(each => each.path) == ["lixo/a", "bad"]
 }
 
 type BlockNumber = Int where 0 <= it < 1000

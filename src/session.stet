@@ -170,9 +170,9 @@ spec fn is_each_attempt_kept() -> Bool {
     }
 }
 
-pub fn Session.work(edit self, edit drive: Drive, tries: Int, edit interrupt: Interrupt) -> Halt {
+pub fn Session.work(edit self, edit drive: Drive, edit interrupt: Interrupt) -> Halt {
   // It tries just what the plan chooses, and only says that nothing is left when the plan does.
-  claim before Plan.next(_, limit) { limit == tries }
+  claim before Plan.next(plan) { identical(plan.limits, old @plan.limits) }
   claim before Session.attempt(_, _, job, _, _) {
     last Plan.next returned some(chosen) and chosen == job
   }
@@ -183,13 +183,13 @@ pub fn Session.work(edit self, edit drive: Drive, tries: Int, edit interrupt: In
   claim before Plan.next { is_each_attempt_kept() }
 
   var round = 0, reported_at = Clock.monotonic()
-  while @plan.next(tries) is some(job) {
+  while @plan.next() is some(job) {
     invariant is_each_attempt_kept()
 
     if interrupt.has_come() { return :interrupted }
     if job.round > round {
       round = job.round
-      say("round {round + 1} of {tries}: going back to what failed")
+      say("round {round + 1} of {@plan.limits.most()}: going back to what failed")
     }
 
     at = Clock.now()
