@@ -116,6 +116,7 @@ fn Entry.start_over(edit self) {
 
 pub type Catalog {
   pub readonly source: Text? = none,
+  pub readonly limits: Text = "",  // the latest run's file of them
   pub readonly entries: List<Entry>,
   pub readonly stalled: (Job, Moment)? = none,  // a job whose outcome hasn't been recorded
   paths: Set<Text> = Set(),
@@ -152,7 +153,7 @@ pub fn Catalog.new_among(self, names: [Name]) -> List<Name> {
 // The entry that an event is about.
 pub fn subject(event: Event) -> EntryId {
   match event {
-    :started(_, _) => 0
+    :started(_, _) | :limited(_) => 0
     :stalled(job, _) => job.entry
     :tried(attempt) => attempt.job.entry
     :found(id, _) | :skipped(id, _) | :placed(id) | :started_over(id) => id
@@ -224,7 +225,7 @@ spec fn round_after(before: Entry, event: Event) -> Int {
 // Whether the event can happen to the entry as it is.
 pub spec fn Entry.allows(self, event: Event) -> Bool {
   match event {
-    :started(_, _) | :stalled(_, _) | :name_taken(_) | :dated(_, _) => true
+    :started(_, _) | :limited(_) | :stalled(_, _) | :name_taken(_) | :dated(_, _) => true
     :tried(attempt) => match (attempt.job.task, attempt.outcome) {
       (_, :unreachable(_)) => true
       (:inspect, :inspected(_)) => @content is :unknown(_)
@@ -292,10 +293,23 @@ pub fn Catalog.apply(edit self, event: Event) {
     }
   }
 
+  // A run has no limits but those that it records.
+  claim if succeeds {
+    match event {
+      :started(_, _) => @limits.is_empty()
+      :limited(text) => @limits == text
+      else => @limits == old @limits
+    }
+  }
+
   id = subject(event)
   if id >= @entries.size { fail Impossible {} }
   match event {
-    :started(source, _) => @source = source
+    :started(source, _) => {
+      @source = source
+      @limits = ""
+    }
+    :limited(text) => @limits = text
     :stalled(job, at) => @stalled = (job, at)
     :tried(attempt) => {
       @entries[id].record(attempt)

@@ -56,3 +56,4 @@ pub type Event =
   | name_taken(EntryId)    // Only older journals have this, and it's ignored.
   // Its copy has this length and time, as when a disk can't keep the original's time.
   | dated(EntryId, Version)
+  | limited(Text)  // The run that has just started goes by this file of limits.

@@ -6,12 +6,15 @@ pub type Tries = Int where it >= 1, "has to be at least 1"
 
 data Limit { tries: Int, pattern: Pattern } where tries >= 0
 
-pub type Limits { list: List<Limit>, otherwise: Tries }
+// `text` is the file that it was read from.
+pub type Limits { pub readonly text: Text, list: List<Limit>, otherwise: Tries }
 
-pub fn Limits.same_for_all(tries: Tries) -> Limits { Limits { list: [], otherwise: tries } }
+pub fn Limits.same_for_all(tries: Tries) -> Limits {
+  Limits { text: "", list: [], otherwise: tries }
+}
 
 pub fn Limits.parse(text: Str, otherwise: Tries) -> Limits {
-  Limits { list: patterns.lines_of(text).map(line => read_limit(line)), otherwise }
+  Limits { text, list: patterns.lines_of(text).map(line => read_limit(line)), otherwise }
 }
 
 const spaces = ascii_set(" \t")
@@ -75,6 +78,17 @@ fn Limits.tries_at(self, path: Str, may_be_folder: Bool) -> Int {
 // The number of rounds that it takes part in, counting those of earlier runs.
 pub fn Limits.tries_for(self, entry: Entry) -> Int {
   @tries_at(entry.path, may_be_folder: entry.content is :unknown(true) | :folder(_))
+}
+
+// It has work left, and gets no try. `otherwise` has no bearing on that, since it's never 0.
+pub fn Limits.leaves_out(self, entry: Entry) -> Bool {
+  is_unfinished = match entry.content {
+    :unknown(_) | :folder(false) => true
+    :file(file) => not file.coverage.is_whole()
+    :folder(true) | :link(_) | :special => false
+  }
+
+  is_unfinished and @tries_for(entry) == 0
 }
 
 // The most tries that anything gets. Every line could match inside the top folder.

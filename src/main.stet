@@ -258,21 +258,21 @@ fn rescue(source: Path, to: Path, options: Options, edit interrupt: Interrupt) -
   }
 
   // The last one may describe a copy that's about to be replaced.
-  save_map(session.plan.catalog, to)
+  save_map(session.plan, to)
   halt = session.work(edit drive, edit interrupt)
   session.finish()
   conclude(session.plan, to, halt, options)
 }
 
-fn save_map(catalog: Catalog, to: Path) {
-  claim before io.save(_, text) { text == report.map(catalog).bytes }
+fn save_map(plan: Plan, to: Path) {
+  claim before io.save(_, text) { text == report.map(plan.catalog, plan.limits).bytes }
   claim if succeeds { io.save returned _ }
 
-  io.save("{to}/missing.txt", report.map(catalog))
+  io.save("{to}/missing.txt", report.map(plan.catalog, plan.limits))
 }
 
 fn conclude(plan: Plan, to: Path, halt: Halt, options: Options) -> Ending {
-  claim if succeeds { save_map(catalog: plan.catalog) returned _ }
+  claim if succeeds { save_map(plan: plan) returned _ }
 
   // It only exits with 0 if everything that was found is whole and in the tree.
   claim if succeeds {
@@ -280,8 +280,8 @@ fn conclude(plan: Plan, to: Path, halt: Halt, options: Options) -> Ending {
       == (halt is :nothing_left and every entry in plan.catalog.entries { report.is_done(entry) })
   }
 
-  save_map(plan.catalog, to)
-  totals = Totals.of(plan.catalog.entries)
+  save_map(plan, to)
+  totals = Totals.of(plan.catalog.entries, plan.limits)
   Console.print(totals.summary().trim_end())
   if not totals.is_complete() {
     Console.print("What's missing is listed in {quoted("{to}/{map_name}")}.")
@@ -327,7 +327,12 @@ fn run(source: Path, to: Path, options: Options, edit interrupt: Interrupt) -> E
 }
 
 fn print_map(to: Path) {
-  Console.print(report.map(journal.read(to, (_, _) => {})).trim_end())
+  catalog = journal.read(to, (_, _) => {})
+  limits = Limits.parse(catalog.limits, otherwise: 1) catch e {
+    fail error.other("line {e.line_number} of its limits is damaged")
+  }
+
+  Console.print(report.map(catalog, limits).trim_end())
 }
 
 fn print_history(to: Path) {

@@ -1143,3 +1143,47 @@ test "each thing gets its own tries, counting earlier runs, and only for that ru
     expect paths.map(path => attempts_on(path)) == [1 + 6, 4, 4]
   })
 }
+
+test "a file that's left out keeps its copy, and the map goes by the latest run" with scenarios {
+  with_drive(() => {
+    rescue_all_but_a_block()
+    before = (copy_of("mapa.png"), attempts())
+    map = run_command("map to").stdout
+    expect run_with_limits("0 *.png").exit_code == 1
+    expect (copy_of("mapa.png"), attempts()) == before
+
+    left_out =
+      map.replace("incomplete \"", "left out \"").replace("missing.\n", "missing.\nLeft out: 1.\n")
+    remove_file("limits")
+    expect refusal("drive/atas --to to").contains("--moved")
+    expect run_command("map to").stdout == left_out and read_file("to/missing.txt") == left_out
+
+    expect run_rescue("--tries 3").exit_code == 1
+    expect run_command("map to").stdout == map and read_file("to/missing.txt") == map
+  })
+}
+
+test "a lost copy's bytes don't pass for recovered because its file is left out" with scenarios {
+  with_drive(() => {
+    rescue_all_but_a_block()
+    remove_file("to/{destination.copy_path("mapa.png")}")
+    before = attempts()
+    expect run_with_limits("0 *.png").exit_code == 1 and attempts() == before
+    expect run_command("map to").stdout
+      .ends_with("0 missing.\nLeft out: 1.\n\nleft out \"mapa.png\"\n")
+    expect run_rescue().exit_code == 0
+    expect_all_rescued()
+  })
+}
+
+test "whatever fails in a run that leaves a file out, that file loses nothing" with scenarios {
+  with_drive(() => {
+    rescue_all_but_a_block()
+    before = (copy_of("mapa.png"), attempts())
+    write_file("limits", "0 *.png")
+    _ = simulate(() => run_rescue("--limits limits"))
+    power_loss()
+    expect (copy_of("mapa.png"), attempts()) == before
+    expect run_command("map to").stdout.contains("Bytes: 95,916 recovered, 4,096 missing.")
+  })
+}

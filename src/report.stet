@@ -4,6 +4,7 @@ import ./catalog { Catalog, Entry, File }
 import ./coverage { Gap, Span, Stretch }
 import ./destination
 import ./events { Attempt, EntryId, Event, Job }
+import ./limits { Limits }
 
 // Writes a name so that it stays on one line, can't steer a terminal, and gives back its bytes.
 pub fn quoted(name: Str) -> Text {
@@ -29,7 +30,8 @@ pub fn name_of(entry: Entry) -> Text {
 pub data Totals {
   whole_files: Int = 0,
   incomplete_files: Int = 0,
-  unexplored: Int = 0,  // folders that weren't fully listed, and names that couldn't be examined
+  left_out: Int = 0,
+  unexplored: Int = 0,  // other folders that weren't fully listed, and names that weren't examined
   unplaced: Int = 0,
   not_copied: Int = 0,  // links, pipes, sockets and devices
   recovered_bytes: i128 = 0,
@@ -47,15 +49,18 @@ pub spec fn is_done(entry: Entry) -> Bool {
   }
 }
 
-pub fn Totals.of(entries: [Entry]) -> Totals {
+pub fn Totals.of(entries: [Entry], limits: Limits) -> Totals {
   claim result.is_complete() == every entry in entries { is_done(entry) }
+  claim result.left_out == entries.count(entry => limits.leaves_out(entry))
 
   var totals = Totals {}
   for entry in entries {
+    is_left_out = limits.leaves_out(entry)
+    if is_left_out { totals.left_out += 1 }
     if entry.is_ready_to_place() { totals.unplaced += 1 }
     match entry.content {
       :file(file) => totals.add_file(file)
-      :unknown(_) | :folder(false) => totals.unexplored += 1
+      :unknown(_) | :folder(false) => if not is_left_out { totals.unexplored += 1 }
       :link(_) | :special => totals.not_copied += 1
       :folder(true) => {}
     }
@@ -72,7 +77,7 @@ fn Totals.add_file(edit self, file: File) {
 }
 
 pub fn Totals.is_complete(self) -> Bool {
-  @incomplete_files == 0 and @unexplored == 0 and @unplaced == 0
+  @incomplete_files == 0 and @left_out == 0 and @unexplored == 0 and @unplaced == 0
 }
 
 fn with_commas(count: i128) -> Text {
@@ -85,8 +90,14 @@ pub fn Totals.headline(self) -> Text {
   "{files} Bytes: {with_commas(@recovered_bytes)} recovered, {with_commas(@missing_bytes)} missing."
 }
 
+// The headline is the same under any limits, so a run needn't stop to match every path for it.
+pub fn progress(catalog: Catalog) -> Text {
+  Totals.of(catalog.entries, Limits.same_for_all(1)).headline()
+}
+
 pub fn Totals.summary(self) -> Text {
   var text = "{@headline()}\n"
+  if @left_out > 0 { text.add("Left out: {@left_out}.\n") }
   if @unexplored > 0 {
     text.add("Not fully explored, so more may be missing: {@unexplored}.\n")
   }
@@ -143,7 +154,7 @@ fn file_lines(entry: Entry, file: File) -> List<Text> {
 }
 
 // Returns none for an entry that's fully rescued.
-fn section(entry: Entry) -> Text? {
+fn section(entry: Entry, limits: Limits) -> Text? {
   claim if not entry.is_placed { result is not none }
   claim if result is some(text) and entry.content is :file(file) {
     every line in file_lines(entry, file) { text.contains("  {line}\n") }
@@ -160,22 +171,23 @@ fn section(entry: Entry) -> Text? {
     :special => ("special file", [])
   }
 
+  if limits.leaves_out(entry) { heading = "left out" }
   if entry.last_trouble is some(trouble) { lines.push("last trouble: {trouble.words()}") }
   "\n{heading} {name_of(entry)}\n{lines.map(line => "  {line}\n").join("")}"
 }
 
-pub fn map(catalog: Catalog) -> Text {
+pub fn map(catalog: Catalog, limits: Limits) -> Text {
   claim every entry in catalog.entries {
-    if section(entry) is some(text) { result.contains(text) }
+    if section(entry, limits) is some(text) { result.contains(text) }
   }
 
   var text = if catalog.source is some(source) { "Rescue of {quoted(source)}\n" } else { "" }
-  text.add(Totals.of(catalog.entries).summary())
+  text.add(Totals.of(catalog.entries, limits).summary())
 
-  var sections = catalog.entries.filter_map(entry => (entry.path[..], try section(entry)))
+  var sections = catalog.entries.filter_map(entry => (entry.path[..], try section(entry, limits)))
   sections.sort_by(((path, _)) => path)
   prove every entry in catalog.entries {
-    if section(entry) is some(wanted) {
+    if section(entry, limits) is some(wanted) {
       any listed in sections { listed.1 == wanted }
     }
   }
@@ -208,6 +220,6 @@ pub fn history_line(catalog: Catalog, event: Event) -> Text? {
     }
     :skipped(id, span) => "  skip {name_of(catalog.entries[id])} {range(span)}"
     :started_over(id) => "  start {name_of(catalog.entries[id])} again from the beginning"
-    :stalled(_, _) | :found(_, _) | :placed(_) | :name_taken(_) | :dated(_, _) => none
+    :stalled(_, _) | :found(_, _) | :placed(_) | :name_taken(_) | :dated(_, _) | :limited(_) => none
   }
 }

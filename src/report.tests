@@ -7,8 +7,10 @@ fn catalog_after(events: [Event]) -> Catalog {
   catalog
 }
 
-test "the map accounts for everything that isn't in the rescued tree" {
-  catalog = catalog_after([
+fn no_limits() -> Limits { Limits.same_for_all(4) }
+
+fn one_of_each_kind() -> Catalog {
+  catalog_after([
     :started("/mnt/old", Moment.epoch()),
     found(0, ["whole", "torn", "dark", "box", "link", "stuck"]),
     tried(0, :list, :listed),
@@ -24,9 +26,12 @@ test "the map accounts for everything that isn't in the rescued tree" {
     tried(5, :inspect, :inspected(:link("whole"))),
     tried(6, :inspect, :inspected(file_of(0))),
   ])
+}
 
-  expect not Totals.of(catalog.entries).is_complete()
-  expect map(catalog) == """
+test "the map accounts for everything that isn't in the rescued tree" {
+  catalog = one_of_each_kind()
+  expect not Totals.of(catalog.entries, no_limits()).is_complete()
+  expect map(catalog, no_limits()) == """
     Rescue of "/mnt/old"
     Files: 2 whole, 1 incomplete. Bytes: 5,040 recovered, 60 missing.
     Not fully explored, so more may be missing: 2.
@@ -53,6 +58,41 @@ test "the map accounts for everything that isn't in the rescued tree" {
       last trouble: no answer in time
 
     """
+}
+
+test "what's unfinished and gets no tries is left out, and nothing else is" {
+  expect map(one_of_each_kind(), Limits.parse("0 *", 4)) == """
+    Rescue of "/mnt/old"
+    Files: 2 whole, 1 incomplete. Bytes: 5,040 recovered, 60 missing.
+    Left out: 3.
+    Not yet moved to rescued/: 1.
+    Links and special files, which aren't copied: 1.
+
+    left out "box"
+
+    left out "dark"
+      last trouble: Input/output error
+
+    link "link"
+      to "whole"
+
+    not moved "stuck"
+      length 0 = 0 recovered + 0 missing
+
+    left out "torn"
+      length 100 = 40 recovered + 60 missing
+      copy {destination.copy_path("torn")}
+      recovered 0..40
+      missing 40..50 (1 failure)
+      missing 50..100 (not read yet)
+      last trouble: no answer in time
+
+    """
+}
+
+test "what has only used up its tries isn't left out" {
+  expect map(one_of_each_kind(), Limits.parse("0 box\n1 *", 4))
+    .contains("missing.\nLeft out: 1.\nNot fully explored, so more may be missing: 1.\n")
 }
 
 type Offset = Int where 0 <= it <= 12
@@ -89,7 +129,7 @@ test "the map gives each byte's fate, whatever has happened" (
     }
   }
 
-  text = map(catalog)
+  text = map(catalog, no_limits())
   for i, name in names {
     section = section_in(text, name) else panic("the map leaves out {name}")
     expect section.ranges.flat_map(each => List.filled(each.end - each.start, each.failures))
@@ -108,7 +148,7 @@ test "absurd lengths still add up" {
     events.extend([found(0, ["{id}"]), tried(id, :inspect, :inspected(file_of(1 << 56)))])
   }
 
-  expect Totals.of(catalog_after(events).entries)
+  expect Totals.of(catalog_after(events).entries, no_limits())
     .headline()
     .ends_with(" 14,411,518,807,585,587,200 missing.")
 }

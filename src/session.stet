@@ -119,6 +119,7 @@ pub fn Session.begin(edit self, source: Str, new_names: [Name]) {
   }
 
   @note(:started(source, Clock.now()))
+  if not @plan.limits.text.is_empty() { @note(:limited(@plan.limits.text)) }
   if not new_names.is_empty() { @note(:found(0, new_names)) }
   for id in 0..@plan.catalog.entries.size {
     @check_copy(id)
@@ -201,7 +202,7 @@ pub fn Session.work(edit self, edit drive: Drive, edit interrupt: Interrupt) -> 
     if was_troubled or now - @saved_at >= save_interval { @save() }
 
     if now - reported_at >= progress_interval {
-      say(report.Totals.of(@plan.catalog.entries).headline())
+      say(report.progress(@plan.catalog))
       reported_at = now
     }
 
