@@ -7,13 +7,14 @@ import ./priorities { Priorities }
 import ./queue { Queue, Turn }
 
 pub const largest_piece = 1 << 20
+pub const smallest_piece = 4 << 10
 
 // How much to read at once, of bytes that have failed this often. Linux reads a file a page at a
 // time, so a smaller piece would save nothing more.
-table piece_size(failures: Size) -> Size {
+pub table piece_size(failures: Size) -> Size {
   0    => largest_piece
   1    => 64 << 10
-  else => 4 << 10
+  else => smallest_piece
 }
 
 // The next thing to do for one entry. It `is_reread` if it's a read of bytes that have failed.
@@ -135,7 +136,7 @@ fn easiest_gap(coverage: Coverage) -> (Span, Gap)? {
 
 fn is_easier(a: Gap, b: Gap) -> Bool { (a.failures, a.is_skipped) < (b.failures, b.is_skipped) }
 
-fn next_step(entry: Entry) -> Step? {
+pub fn next_step(entry: Entry) -> Step? {
   claim awaits_first_try(entry) == (result is some(step) and step.round == 0)
   claim if result is some(step) {
     reads_a_gap(step.task, entry, only_untried: not step.is_reread)
@@ -337,17 +338,17 @@ pub fn Plan.next(self) -> Job? {
 // What to pass over if this job's read fails. Damage comes in runs, so it's as much again as the
 // trouble since the last good byte, which doubles the stride with each failure in a row. What has
 // been skipped once isn't skipped again in the same round.
-pub fn Plan.skip_after(self, job: Job) -> Span? {
+pub fn skip_after(catalog: Catalog, job: Job) -> Span? {
   // It's the rest of the same gap, or the start of that, so it holds no recovered byte.
   claim if result is some(skip)
       and job.task is :read(read)
-      and @catalog.entries[job.entry].has_gap(read) {
+      and catalog.entries[job.entry].has_gap(read) {
     skip.start == read.end
-      and @catalog.entries[job.entry].has_gap(Span { start: read.start, end: skip.end })
+      and catalog.entries[job.entry].has_gap(Span { start: read.start, end: skip.end })
   }
 
   :read(piece) = job.task else return none
-  stretches = (try @catalog.entries[job.entry].file()).coverage.stretches
+  stretches = (try catalog.entries[job.entry].file()).coverage.stretches
   var trouble_start = 0
   for Stretch { span, status } in stretches {
     if span.end <= piece.start {
@@ -355,10 +356,14 @@ pub fn Plan.skip_after(self, job: Job) -> Span? {
       continue
     }
 
-    end = min(span.end, piece.end + (piece.end - trouble_start))
+    end = end_of_skip(piece.end, trouble_start, span)
     if end <= piece.end or status is :missing(Gap { is_skipped: true, .. }) { return none }
     return Span { start: piece.end, end }
   }
 
   none
+}
+
+pub fn end_of_skip(failed_until: Int, trouble_start: Int, within: Span) -> Int {
+  min(within.end, failed_until + (failed_until - trouble_start))
 }

@@ -33,7 +33,7 @@ fn Plan.carry_out(edit self, take files: List<Sample>) -> List<Read> {
   while @next() is some(job) {
     path = copy @catalog.entries[job.entry].path
     index = files.find_where(file => file.path == path)
-    skip = @skip_after(job)
+    skip = skip_after(@catalog, job)
     outcome: Outcome = match job.task {
       :list => {
         @apply(:found(job.entry, names_in(path, files)))

@@ -225,7 +225,7 @@ fn Session.record(edit self, attempt: Attempt) {
   claim Session.note(event: :tried(attempt)) called
 
   job = attempt.job
-  skip = if attempt.outcome is :unreadable(_) { @plan.skip_after(job) } else { none }
+  skip = if attempt.outcome is :unreadable(_) { plan.skip_after(@plan.catalog, job) } else { none }
   @note(:tried(attempt))
   if skip is some(span) { @note(:skipped(job.entry, span)) }
   if attempt.outcome.trouble() is some(trouble) {
