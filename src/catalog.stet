@@ -1,6 +1,7 @@
 // All that's known about the source folder so far.
 import ./coverage { Coverage, Gap, Span, Status }
-import ./events { Attempt, EntryId, Event, Finding, Job, Name, Permissions, Trouble, Version }
+import ./events { Attempt, EntryId, Event, Finding, Job, Name, Outcome, Permissions }
+import ./events { Trouble, Version }
 
 pub data File { version: Version, permissions: Permissions, coverage: Coverage }
   where coverage.length == version.length
@@ -142,6 +143,17 @@ pub fn Catalog.new() -> Catalog {
 }
 
 pub fn Catalog.has_listed_top(self) -> Bool { @entries[0].content is :folder(true) }
+
+// A job that stalled, and whose run never said how it ended, counts as a failure.
+pub fn Catalog.cut_off_attempt(self) -> Attempt? {
+  (job, at) = try @stalled
+  outcome: Outcome = match job.task {
+    :read(_) => :unreadable(:interrupted)
+    :inspect | :list => :unreachable(:interrupted)
+  }
+
+  Attempt { job, at, took: 0s, outcome }
+}
 
 // Those of the top folder's names that have no entry.
 pub fn Catalog.new_among(self, names: [Name]) -> List<Name> {

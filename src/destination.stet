@@ -43,6 +43,11 @@ pub fn Destination.open(path: Path) -> Destination {
   Destination { top }
 }
 
+// Anything that would change this one fails.
+pub fn Destination.open_to_read(path: Path) -> Destination {
+  Destination { top: io.Folder.open_to_read(path) }
+}
+
 // The bytes aren't safe until `sync` has returned. `leftover` is the entry's.
 pub fn Destination.write(
   edit self,

@@ -1,5 +1,4 @@
-import ./catalog { Catalog }
-import ./events { Event, Job, Outcome }
+import ./events { Job, Outcome }
 import ./limits { Tries }
 import ./plan { Plan }
 import ./priorities { Priorities }
@@ -39,6 +38,39 @@ test "the longest file and the most tries are counted at once" {
   expect with_a_file(1 << 56).count(1, most)
     == i128((1 << 36) + (1 << 40)) + i128(1 << 44) * (most - 2)
 }
+
+test "the largest count comes first, and then the paths' bytes decide" {
+  var catalog = Catalog.new()
+  catalog.apply(found(0, [
+    "é",
+    system.decode_file_name([0x80]),
+    "a b",
+    "a",
+    "Z",
+    "-",
+    "most",
+    "out",
+  ]))
+  expect lines(catalog, Limits.parse("1000 most\n0 out", 2), 2m).join("\n") == """
+    Attempts: 2012. Time if all hang: 67:04:00.
+    1000 "."
+    1000 "most"
+    2 "-"
+    2 "Z"
+    2 "a"
+    2 "a b"
+    2 "\\x80"
+    2 "é"
+    """
+}
+
+test "no total is too large" {
+  expect lines(with_a_file(1 << 56), Limits.same_for_all(1 << 62), 1000h)[0]
+    == "Attempts: 81129638414611293347791291547648. Time if all hang: 81129638414611293347791291547648000:00:00."
+}
+
+expect [0, 1, 59_000_000, 59_000_001, 3_599_000_001].map(n => time_words(Integer.from_int(n)))
+  == ["0:00:00", "0:00:01", "0:00:59", "0:01:00", "1:00:00"]
 
 fn Plan.note(edit self, job: Job, outcome: Outcome) {
   skip = plan.skip_after(@catalog, job)

@@ -8,6 +8,7 @@ import ./catalog { Catalog }
 import ./destination { Destination }
 import ./drive { Drive }
 import ./events { Attempt, Name }
+import ./forecast
 import ./interrupt { Interrupt }
 import ./journal { Journal }
 import ./limits { Limits, Tries }
@@ -19,24 +20,35 @@ import ./session { AlteredCopy, Halt, Session, say }
 
 // Salvages a folder from a failing drive, taking the easy and important data first.
 type Command =
-  | run(source: cli.File, Options)                   // start a rescue, or go on with one
-  | map(destination: cli.File)                       // print what's recovered and missing so far
-  | history(destination: cli.File)                   // print every attempt, from every run
+  | run(source: cli.File, Options)  // start a rescue, or go on with one
+  | forecast(destination: cli.File, Proposal)  // print what a run could cost if every attempt hung
+  | map(destination: cli.File)  // print what's recovered and missing so far
+  | history(destination: cli.File)  // print every attempt, from every run
   | reader(source: cli.File, destination: cli.File)  // (the child process that run starts)
 
+const default_timeout = 10s
+const default_tries = 4
+
 data Options {
-  to: cli.File,            // the folder to rescue into, on another disk
-  priorities: cli.File?,   // a file of patterns, one on each line, the most important first
-  limits: cli.File?,       // a file with a number of tries and a pattern on each line
-  timeout: Timeout = 10s,  // how long to wait for one read
-  tries: Tries = 4,        // how often to try each byte, counting earlier runs
-  moved: Bool,             // go on although the source is mounted somewhere else, or has new names
+  to: cli.File,  // the folder to rescue into, on another disk
+  priorities: cli.File?,  // a file of patterns, one on each line, the most important first
+  limits: cli.File?,  // a file with a number of tries and a pattern on each line
+  timeout: Timeout = default_timeout,  // how long to wait for one read
+  tries: Tries = default_tries,  // how often to try each byte, counting earlier runs
+  moved: Bool,  // go on although the source is mounted somewhere else, or has new names
+}
+
+data Proposal {
+  limits: cli.File?,                   // a file with a number of tries and a pattern on each line
+  timeout: Timeout = default_timeout,  // how long to wait for one read
+  tries: Tries = default_tries,        // how often to try each byte, counting earlier runs
 }
 
 type Timeout = Duration where it > 0s, "has to be more than 0s"
 
 Command is cli.Cli
 Options is cli.Cli { to as "--to FOLDER" }
+Proposal is cli.Cli
 
 table Ending | exit_code: u8 {
   complete   | 0
@@ -341,15 +353,25 @@ fn print_history(to: Path) {
   })
 }
 
-fn show(to: Path, print: fn(Path) fails error.Error) -> u8 {
+fn print_forecast(to: Path, proposal: Proposal) {
+  // It changes nothing, and starts no reader.
+  claim never uses files except [files.read]
+  claim never uses programs
+
+  limits = limits_from(proposal.limits, proposal.tries)
+  catalog = forecast.settled(journal.read(to, (_, _) => {}), Destination.open_to_read(to))
+  for line in forecast.lines(catalog, limits, proposal.timeout) { Console.print(line) }
+  report_unmatched(limits, catalog)
+}
+
+fn show(to: Path, print: fn(Path) fails error.Error | io.Error | Refusal) -> u8 {
   print(to) catch e {
-    say(
-      if e.cause is :missing {
-        "there's no rescue in {quoted("{to}")}"
-      } else {
-        "can't read the journal: {e.detail()}"
-      }
-    )
+    say(match e {
+      error.Error(failure) if failure.cause is :missing => "there's no rescue in {quoted("{to}")}"
+      error.Error(failure) => "can't read the journal: {failure.detail()}"
+      io.Error(failure) => "can't look at the copies: {failure}"
+      Refusal(refusal) => refusal.message
+    })
 
     return Ending.refused.exit_code
   }
@@ -374,6 +396,7 @@ fn main() -> u8 {
     :run(source, options) => interrupt.watch((edit asked) => {
       run(source.path(), options.to.path(), options, edit asked).exit_code
     })
+    :forecast(to, proposal) => show(to.path(), path => print_forecast(path, proposal))
     :map(to) => show(to.path(), print_map)
     :history(to) => show(to.path(), print_history)
     :reader(source, to) => serve(source.path(), to.path())

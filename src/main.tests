@@ -1187,3 +1187,101 @@ test "whatever fails in a run that leaves a file out, that file loses nothing" w
     expect run_command("map to").stdout.contains("Bytes: 95,916 recovered, 4,096 missing.")
   })
 }
+
+fn expect_run(options: Str, exit_code: Int, stdout: Str) -> Text {
+  result = run_rescue(options)
+  expect result.exit_code == exit_code and result.stdout == stdout
+  result.stderr
+}
+
+test "the trash is left out, forecast and let in by degrees" with scenarios {
+  files: List<(Str, [u8])> = [
+    ("drive/atas/jan.txt", "hello\n"),
+    ("drive/festa.mp4", "0123456789"),
+    ("drive/lixo/velho.iso", "iso"),
+    ("drive/lixo/recibo.pdf", "pdf!"),
+    ("drive/lixo/sub/x.txt", "xx"),
+    ("first", "# not now\n0 /lixo\n\n0  *.MP4\n8 /atas\n2 /mapsa\n"),
+    ("second", "7 /lixo/recibo.pdf\n0 /lixo\n9 /lixo/sub\n"),
+    ("none", "0 *\n"),
+    ("bad", "4 /atas\n\n-1 /lixo\n"),
+  ]
+  rest = "Left out: 2.\nWhat's missing is listed in \"to/missing.txt\".\n"
+    + "To try again, raise --tries or the limits.\n"
+  one_file = "Files: 1 whole, 0 incomplete. Bytes: 6 recovered, 0 missing.\n{rest}"
+  three_files = "Files: 3 whole, 0 incomplete. Bytes: 20 recovered, 0 missing.\n{rest}"
+  on_machine(main, files, () => {
+    expect expect_run("--limits first", 1, one_file).contains("mapsa")
+    expect forecast_with("--limits second --tries 3 --timeout 1250ms")
+      == "Attempts: 10. Time if all hang: 0:00:13.\n7 \"lixo\"\n3 \"festa.mp4\"\n"
+
+    _ = expect_run("--limits second", 1, three_files)
+    expect scenarios.main_host().run_function(() => io.list_names("to/rescued/lixo"))
+      == ["recibo.pdf"]
+    expect run_command("map to").stdout
+      .ends_with("\nleft out \"lixo/sub\"\n\nleft out \"lixo/velho.iso\"\n")
+    expect forecast_with("")
+      == "Attempts: 8. Time if all hang: 0:01:20.\n4 \"lixo/sub\"\n4 \"lixo/velho.iso\"\n"
+
+    expect expect_run("--limits none", 1, three_files).contains("nothing was read")
+    expect refusal("drive --to to --limits bad").contains("line 3")
+    _ = complete_run("drive", files: 5, bytes: 25)
+    expect forecast_with("") == "Attempts: 0. Time if all hang: 0:00:00.\n"
+
+    write_file("drive/novo.mp4", "new")
+    expect refusal("drive --to to --limits none").contains("novo.mp4")
+  })
+}
+
+fn forecast_with(options: Str) -> Text {
+  result = run_command("forecast to {options}")
+  expect result.exit_code == 0
+  result.stdout
+}
+
+fn all_files() -> List<(Text, List<u8>)> {
+  scenarios.main_host().edit_disk(disk => disk.files.map((path, bytes) => (Text(path), bytes)))
+}
+
+test "a forecast needs a rescue and good limits, but no drive, and changes nothing" with scenarios {
+  with_drive(() => {
+    expect run_command("forecast to")
+      == CommandResult { exit_code: 2, stderr: "rescue: there's no rescue in \"to\"\n" }
+    expect not scenarios.main_host().edit_disk(disk => disk.is_folder("to"))
+
+    rescue_all_but_a_block()
+    move("drive", "away")
+    write_file("bad", "\n4")
+    write_file("limits", "9 *.png\n1 mapsa")
+    before = all_files()
+    for (options, words) in [
+      ("--limits bad", "line 2"),
+      ("--limits no", "can't read"),
+      ("--tries 0", "at least 1"),
+    ] {
+      result = run_command("forecast to {options}")
+      expect result.exit_code == 2 and result.stdout.is_empty() and result.stderr.contains(words)
+    }
+
+    expect run_command("forecast to --limits limits") == CommandResult {
+      stdout: "Attempts: 6. Time if all hang: 0:01:00.\n6 \"mapa.png\"\n",
+      stderr: "rescue: nothing that was found matches the limit \"1 mapsa\"\n",
+    }
+
+    expect all_files() == before
+  })
+}
+
+test "forecasts during a run take the read that's hanging as failed" with scenarios {
+  with_drive(() => {
+    write_file("faults", "hang read mapa.png 0")
+    write_file("wishes", "atas\nvazio")
+    process = start_command("run drive --to to --priorities wishes")
+    wait(5s)
+    for text in tasks.map_index(3, _ => forecast_with("--tries 3")) {
+      expect text == "Attempts: 27. Time if all hang: 0:04:30.\n27 \"mapa.png\"\n"
+    }
+
+    expect process.wait_for_exit(1m) == 1
+  })
+}

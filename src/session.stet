@@ -103,21 +103,14 @@ fn Session.place_ready_entries(edit self) {
 pub data AlteredCopy { path: Text }
 
 // Settles whatever the last run left unfinished, and whatever has been done to its copies since.
-// `new_names` have appeared in the top folder, and join the rescue.
+// `new_names` have appeared in the top folder, and join the rescue. forecast.settled has to foresee
+// what this records.
 pub fn Session.begin(edit self, source: Str, new_names: [Name]) {
   claim if succeeds and not new_names.is_empty() {
     any Session.note(_, event) returned _ { event is :found(0, names) and names == new_names }
   }
 
-  if @plan.catalog.stalled is some((job, at)) {
-    outcome: Outcome = match job.task {
-      :read(_) => :unreadable(:interrupted)
-      :inspect | :list => :unreachable(:interrupted)
-    }
-
-    @record(Attempt { job, at, took: 0s, outcome })
-  }
-
+  if @plan.catalog.cut_off_attempt() is some(attempt) { @record(attempt) }
   @note(:started(source, Clock.now()))
   if not @plan.limits.text.is_empty() { @note(:limited(@plan.limits.text)) }
   if not new_names.is_empty() { @note(:found(0, new_names)) }
