@@ -10,12 +10,16 @@ pub const block = 4096
 // The machine's file "faults" has a line for each, such as `fail read a.bin 4096`, `hang open
 // a.bin` or `fail list atas`, so that a test can change them between runs. A time in place of the
 // first word, as in `200 anything`, has the request succeed after that many milliseconds. The
-// top folder is `.`, and with `fail finish .` its listing gives every name before it fails.
+// top folder is `.`, and with `fail finish .` its listing gives every name before it fails. The
+// path `*` stands for any that's read, listed or examined.
 fn fault_for(request: Request) -> (Text, Text)? {
   faults = io.read_text("faults") catch io.Error { reason: :missing, .. } { return none }
   for line in faults.lines() {
     words = line.words().list()
     is_hit = match (request, words[1..]) {
+      (:read(_, _, _), ["read", "*"])
+        | (:list(_), ["list", "*"])
+        | (:inspect(_), ["inspect", "*"]) => true
       (:read(path, _, span), ["read", name, at]) =>
         path == name and span.start <= (at.to_int() else panic("not an offset")) < span.end
       (:read(path, _, _), ["open", name]) => path == name

@@ -1039,10 +1039,10 @@ fn Fault.words(self) -> Text {
   }
 }
 
-fn Visit.carry_out(self) {
+fn Visit.carry_out(self, options: Str = "") {
   lines = @faults.map(((fault, hangs)) => "{if hangs { "hang" } else { "fail" }} {fault.words()}")
   write_file("faults", lines.join("\n"))
-  process = start_command("run drive --to to --timeout 5s --tries {@tries}")
+  process = start_command("run drive --to to --timeout 5s --tries {@tries} {options}")
   if process.wait_for_exit(if @cut is :finished { 10m } else { 1s * (@seconds / 4 + 1) })
       is some(code) {
     expect code
@@ -1062,7 +1062,12 @@ fn Visit.carry_out(self) {
 }
 
 // Returns the ranges that the map calls recovered, having compared them with the source.
-fn checked_ranges(map: Str, victim: Victim, max_tries: Int) -> List<(Int, Int)> {
+fn checked_ranges(
+  map: Str,
+  victim: Victim,
+  max_tries: Int,
+  is_left_out: Bool = false,
+) -> List<(Int, Int)> {
   whole = read_file_bytes("to/rescued/{victim.path}")
   section = section_in(map, victim.path)
   if whole is some(bytes) {
@@ -1071,11 +1076,14 @@ fn checked_ranges(map: Str, victim: Victim, max_tries: Int) -> List<(Int, Int)> 
   }
 
   listed = section else {
-    expect map.contains("Not fully explored")
+    expect map.contains("Not fully explored") or (is_left_out and map.contains("Left out"))
     return []
   }
 
-  expect listed.heading == "not examined" or listed.length == victim.size
+  expect (listed.heading == "left out") == (is_left_out and listed.heading != "not moved")
+  expect listed.heading == "not examined"
+    or (is_left_out and listed.ranges.is_empty())
+    or listed.length == victim.size
   expect listed.ranges.all(range => (range.failures else 0) <= max_tries)
   recovered = listed.ranges.filter(range => range.failures is none)
   if listed.copy_path is some(path) {
@@ -1093,13 +1101,21 @@ fn source_files() -> List<(Text, List<u8>)> {
   })
 }
 
+fn with_victims(scene: fn([(Text, List<u8>)])) {
+  source = Victim.all.map(victim => (Text(victim.path), victim.contents()))
+  paths = source.map(((path, _)) => "drive/{path}")
+  on_machine(
+    main,
+    List.filled_by(paths.size, i => (paths[i][..], source[i].1[..])),
+    () => scene(source),
+  )
+}
+
 test "however the drive fails and the runs end, the map is true and nothing is lost" (
   visits: Visits,
 ) with scenarios {
   set_time_limit(120s)
-  source = Victim.all.map(victim => (Text(victim.path), victim.contents()))
-  paths = source.map(((path, _)) => "drive/{path}")
-  on_machine(main, List.filled_by(paths.size, i => (paths[i][..], source[i].1[..])), () => {
+  with_victims(source => {
     var had = List.filled(Victim.all.size, List<(Int, Int)>()), max_tries = 0
     for visit in visits {
       visit.carry_out()
@@ -1283,5 +1299,131 @@ test "forecasts during a run take the read that's hanging as failed" with scenar
     }
 
     expect process.wait_for_exit(1m) == 1
+  })
+}
+
+// What each pattern covers, and where else it could match, is written out by hand.
+table Scope  | pattern: Str     | covered: Str                                      | reaches_into: Str {
+  minutes    | "/atas"          | "atas atas/junho.txt"                             | ""
+  maps       | "/mapas/"        | "mapas mapas/rua.png"                             | ""
+  picture    | "/mapas/rua.png" | "mapas/rua.png"                                   | "mapas"
+  pictures   | "*.PNG"          | "mapas/rua.png rua.png"                           | "atas mapas"
+  everything | "*"              | "atas atas/junho.txt mapas mapas/rua.png rua.png" | ""
+}
+
+type OwnTries = Int where 0 <= it <= 4
+type LimitLines = List<(OwnTries, Scope)> where it.size <= 3
+
+fn write_limits(lines: LimitLines) {
+  write_file("limits", lines.map(((tries, scope)) => "{tries} {scope.pattern}").join("\n"))
+}
+
+fn tries_by_hand(path: Str, lines: LimitLines, otherwise: Int) -> Int {
+  first = lines.find_where(((_, scope)) => scope.covered.words().has(path))
+  var tries = if first is some(at) { Int(lines[at].0) } else { otherwise }
+  for (more, scope) in lines[..first else lines.size] {
+    if path == "." or scope.reaches_into.words().has(path) { tries = max(tries, more) }
+  }
+
+  tries
+}
+
+// The round and the path of each attempt since the latest run started.
+fn latest_attempts() -> List<(Int, Text)> {
+  history = run_command("history to").stdout.split_text("start a run").last() else ""
+  history.lines().filter_map(line => {
+    round = try (try line.cut_text(" round ").1).cut(':').0.to_int()
+    (round, Text(try line.split('"').get(1)))
+  })
+}
+
+type LimitedVisits = List<(Visit, LimitLines)> where 1 <= it.size <= 3
+
+test "whatever the limits, nothing is tried beyond its own, lost or taken for rescued" (
+  visits: LimitedVisits,
+) with scenarios {
+  set_time_limit(120s)
+  with_victims(source => {
+    var had = List.filled(Victim.all.size, List<(Int, Int)>())
+    for (visit, lines) in visits {
+      write_limits(lines)
+      visit.carry_out("--limits limits")
+      for (round, path) in latest_attempts() {
+        expect round <= tries_by_hand(path, lines, visit.tries)
+      }
+
+      map = run_command("map to").stdout
+      for i, victim in Victim.all {
+        is_left_out = tries_by_hand(victim.path, lines, visit.tries) == 0
+        now = checked_ranges(map, victim, 4, is_left_out)
+        expect had[i].all(((start, end)) => now.any(each => each.0 <= start and end <= each.1))
+        had[i] = now
+      }
+    }
+
+    write_file("faults", "")
+    expect run_rescue("--tries 5").exit_code == 0
+    for (path, contents) in source { expect read_file_bytes("to/rescued/{path}") == contents }
+  })
+}
+
+// Returns the forecast's first line, having compared it all with a run in which everything fails.
+fn checked_forecast(options: Str) -> Text {
+  foretold = forecast_with(options).lines().map(line => Text(line))
+  write_file("faults", "fail read *\nfail list *\nfail inspect *")
+  expect run_rescue(options).exit_code <= 1
+
+  var counts = Map<Text, Int>()
+  for (_, path) in latest_attempts() { counts.increment(path) }
+  made = counts.map((path, count) => (-count, Text(path))).sorted()
+  expect foretold[1..] == made.map(((count, path)) => "{-count} \"{path}\"")
+  expect foretold[0].starts_with("Attempts: {counts.values().sum()}. ")
+  foretold[0]
+}
+
+test "however earlier runs went, the forecast is what a failing run attempts" (
+  visits: LimitedVisits,
+  lines: LimitLines,
+  tries: FewTries,
+  loses_copy: Victim?,
+) with scenarios {
+  set_time_limit(120s)
+  with_victims(_ => {
+    for (visit, earlier) in visits {
+      write_limits(earlier)
+      visit.carry_out("--limits limits")
+    }
+
+    if loses_copy is some(victim) { remove_file("to/{destination.copy_path(victim.path)}") }
+    write_limits(lines)
+    _ = checked_forecast("--limits limits --tries {tries}")
+  })
+}
+
+test "the forecast foresees that a file starts over" with scenarios {
+  with_drive(() => {
+    if each(true, false) {
+      rescue_all_but_a_block()
+      remove_file("to/{destination.copy_path("mapa.png")}")
+    } else {
+      write_file("faults", "fail open mapa.png")
+      _ = run_rescue("--tries 1")
+      write_file("faults", "")
+      write_file("drive/mapa.png", "redrawn")
+      expect run_rescue().stderr.contains("it has changed")
+    }
+
+    expect checked_forecast("").starts_with("Attempts: 4. ")
+  })
+}
+
+test "the forecast foresees the skip after a read that was cut off" with scenarios {
+  with_drive(() => {
+    write_file("drive/mapa.png", pattern(5 << 20))
+    write_file("faults", "hang read mapa.png {each(0, 1 << 20)}")
+    _ = start_command("run drive --to to")
+    wait(5s)
+    power_loss()
+    _ = checked_forecast("--tries 2")
   })
 }

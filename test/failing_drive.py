@@ -54,7 +54,7 @@ class Run:
 
     def __init__(self, options, faults, signal_at_hang=None):
         self.faults, self.reads, self.stuck, self.touched_by_parent = faults, [], [], []
-        self.listings = []
+        self.listings, self.names = [], set()  # `names` has each part of each path that's used.
         before = describe_drive()
         ours, theirs = socket.socketpair()
         command = [os.environ["PROGRAM"], "run", "drive", "--to", "to"] + options.split()
@@ -109,6 +109,7 @@ class Run:
             path = memory(pid, args[1], 256).split(b"\0")[0].decode(errors="replace")
         else:
             path = os.path.relpath(os.readlink(f"/proc/{pid}/fd/{args[0]}"))
+        self.names.update(path.split("/"))
         if path.split("/")[0] != "drive":
             return None
         if os.path.exists(f"/proc/{self.process.pid}/task/{pid}"):
@@ -188,3 +189,20 @@ for how in ["fail", "hang"]:
     assert Run("--timeout 2s", [("drive", 2, how)]).code == 2
 assert Run("--timeout 2s --moved", [("drive", 2, "hang")]).code == 0
 assert read("to/rescued/new") == b"new"
+
+# What's left out is never looked up, listed or read, and the forecast is what a failing run reads.
+os.rename("to", "earlier")
+with open("limits", "w") as file:
+    file.write("0 /velho\n0 *.jpg\n2 /mapas\n")
+dead = [("mapas/rua.png", at, "fail") for at in range(MIB, 6 * MIB + 5, BLOCK)]
+limited = Run("--limits limits", dead)
+assert limited.code == 1 and "mapas" in limited.names
+assert not limited.names & {"velho", "x", "a.jpg"}
+
+with open("limits", "w") as file:
+    file.write("3 /mapas\n0 *\n")
+command = [os.environ["PROGRAM"], "forecast", "to", "--limits", "limits"]
+forecast = subprocess.run(command, check=True, capture_output=True, text=True).stdout
+failing = Run("--limits limits", dead)
+assert forecast.splitlines()[1:] == [f'{len(failing.reads)} "mapas/rua.png"']
+assert len(failing.reads) == 5 * MIB // BLOCK + 1
