@@ -66,6 +66,11 @@ fn divided(number: Integer, divisor: Int) -> (Integer, Int) {
 
 // It's an i128, since a damaged drive can claim any length, and there may be any number of tries.
 fn attempts_on(entry: Entry, limits: Limits) -> i128 {
+  claim if limits.leaves_out(entry) { result == 0 }
+  claim if entry.content is :unknown(_) | :folder(false) {
+    result == max(limits.tries_for(entry) - entry.held_until, 0)
+  }
+
   step = plan.next_step(entry) else return 0
   tries = limits.tries_for(entry)
   if step.round >= tries { return 0 }

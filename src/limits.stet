@@ -65,7 +65,16 @@ fn Limits.tries_at(self, path: Str, may_be_folder: Bool) -> Int {
 
   plain_path = spelled_plainly(path)
   var for_inside = 0
-  for limit in @list {
+  for at, limit in @list {
+    invariant @passes(at, plain)
+    invariant every index in 0..at {
+      if @has_say(index, plain, may_be_folder) { @list[index].tries <= for_inside }
+    }
+
+    invariant for_inside == 0 or any index in 0..at {
+      @has_say(index, plain, may_be_folder) and for_inside == @list[index].tries
+    }
+
     if limit.covers(plain_path) { return max(limit.tries, for_inside) }
     if may_be_folder and limit.pattern.may_match_inside(plain_path) {
       for_inside = max(for_inside, limit.tries)

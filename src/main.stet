@@ -247,6 +247,9 @@ fn rescue(source: Path, to: Path, options: Options, edit interrupt: Interrupt) -
   // Nothing is created until a reader has seen that the source and the destination are apart.
   claim before open_session { Drive.probe returned _ }
 
+  // It goes by its own limits, and no earlier run's.
+  claim before Plan.new(_, _, given) { last limits_from returned own and identical(given, own) }
+
   priorities = if options.priorities is some(file) {
     read_priorities(file.path())
   } else {
