@@ -293,6 +293,9 @@ pub fn Plan.next(self) -> Job? {
       and suits(job.task, @catalog.entries[job.entry], job.round)
   }
 
+  // What's left out is never touched.
+  claim if result is some(job) { not @limits.leaves_out(@catalog.entries[job.entry]) }
+
   // No round goes on while an earlier one has work left.
   claim if result is some(job) {
     every entry in @catalog.entries {

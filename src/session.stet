@@ -173,13 +173,6 @@ pub fn Session.work(edit self, edit drive: Drive, edit interrupt: Interrupt) -> 
 
   claim if succeeds and result is :nothing_left { last Plan.next returned none }
 
-  // Nothing is attempted beyond its own tries, and what's left out isn't attempted at all.
-  claim before Session.attempt(session, _, job, _, _) {
-    session.plan.catalog.entries.get(job.entry) is some(entry)
-      and job.round < session.plan.limits.tries_for(entry)
-      and not session.plan.limits.leaves_out(entry)
-  }
-
   // Each outcome is recorded before the next job is chosen, and a failure is saved by then.
   claim before Plan.next { is_each_attempt_kept() }
 
