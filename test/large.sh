@@ -25,3 +25,14 @@ code=0
 "$PROGRAM" run drive --to to 2> refusal || code=$?
 [ "$code" = 2 ]
 grep -qF 'had no "xaaaaa"' refusal
+
+# All of its names can be left out, and forecast with the most tries that there can be.
+echo '0 x*' > limits
+code=0
+"$PROGRAM" run drive --to limited --limits limits > out || code=$?
+[ "$code" = 1 ]
+grep -qxF 'Left out: 30000.' out
+"$PROGRAM" forecast limited --tries 9223372036854775807 --timeout 1h > forecast
+total=276701161105643274210000
+[ "$(head -n 1 forecast)" = "Attempts: $total. Time if all hang: $total:00:00." ]
+[ "$(wc -l < forecast)" = 30001 ]
