@@ -1,9 +1,10 @@
 # Notes
 
 ## Open questions
-- **Should the forecast look at the copies?** It's to go by the records, and also to be exact. A run
-  starts a file over if its copy has been removed, which the records don't yet say. So today the
-  forecast checks that each copy is there, and counts a file that has lost its copy as a name.
+- **When should `--again` give up the old copy?** The fresh copy is to replace it, but recovered bytes
+  are never to be replaced by a later failed read. So today the old copy stays on the disk, in
+  `rescued/` or `incomplete/`, until the fresh one is whole. It no longer counts as recovered, though,
+  and a request can't be taken back. If the drive has lost the file, no later run exits with 0.
 
 ## Rules that must always hold
 1. Bytes that were recovered are never replaced by a later failed read.
@@ -24,6 +25,9 @@
 12. Leaving something out never costs a recovered byte, or lets it pass for rescued.
 13. The forecast is exactly what a run would attempt if the drive stayed connected and files opened,
     but every read, listing and examination failed.
+14. `--again` never has a file read again, or replaced, that its pattern doesn't cover.
+15. Once a run exits with 0, each file that was asked for again has been read afresh, and that copy is
+    in `rescued/`.
 
 ## Other rules
 - A folder, a name or a file that can't be listed, examined or opened waits for the next round, even
@@ -35,12 +39,13 @@
 - After each failure, the run stops if the source folder is gone, empty or silent five times in a
   row. An empty source is refused at the start too, since it's probably an unmounted drive.
 - A file whose length or time has changed isn't read into its old copy. The next run starts it over
-  if it has no copy, so move the copy away to get the new version.
+  if it has no copy, so move the copy away, or use `--again`, to get the new version.
 - An incomplete copy that has been removed is read again. One whose length has changed is never
-  written to or moved, and no run starts until it's moved away. A run that's going stops when it next
-  has to write to such a copy. An edit that keeps its length isn't noticed.
-- What's in `rescued/` is never replaced or checked again, so it may be moved away. A whole file
-  whose name is taken there, or isn't allowed, stays in `incomplete/`, and the map says "not moved".
+  written to or moved, and no run starts until it's moved away or asked for again. A run that's going
+  stops when it next has to write to such a copy. An edit that keeps its length isn't noticed.
+- What's in `rescued/` is never checked again, so it may be moved away, and only `--again` replaces it.
+  A whole file whose name is taken there, or isn't allowed, stays in `incomplete/`, and the map says
+  "not moved".
   If a whole copy is gone before its move is on record, it's read again, unless the file under its
   name has the length and time that the copy had.
 - A file with no recovered bytes is only in the map, which names no copy for it. It may have one
@@ -82,4 +87,18 @@
 - A refused run's limits don't count as the latest.
 - A forecast takes a slow attempt that has no outcome yet as failed, as the next run would, and doesn't
   count it. The look at the top folder, and the checks that the drive is there, aren't counted either.
+- A forecast checks that each copy is there, and counts a file that has lost its copy as a name.
 - A forecast doesn't say whether the run would be refused. Among equal counts, `"."` comes first.
+- For `--again`, a file on record is one that has been examined, even if it has since started over. A
+  name that has never been examined isn't one. The option is refused if it's given twice.
+- The request is saved as the run begins, for all of its files at once, and the run then says how many
+  there are. A run that's refused, or killed before that, has asked for nothing. Each run with the
+  option starts its files over, even those that an earlier one has partly read again.
+- A file that's asked for again counts as a name until it has been examined. If it's left out, the
+  request waits for a run that lets it in. If it's now a folder, a link or a special file, its
+  examination fails.
+- A fresh copy replaces any file or link that has its very name in `rescued/`, even one that no run put
+  there, and its older copies in `incomplete/` are removed. It never replaces a folder, or a file whose
+  path is spelled otherwise, as on a disk that ignores capitals. It's then "not moved".
+- If a whole fresh copy is gone before its move is on record, it's always read again, since the old
+  copy may have the same length and time.
