@@ -21,12 +21,25 @@ pub data Entry {
   is_placed: Bool = false,
   dated: Version? = none,     // what its copy looks like, if not like the original
   leftover: Version? = none,  // what a copy from before it started over looks like
+  times_asked: Size = 0,      // how often the user has asked for it again
 }
 
 pub fn Entry.file(self) -> read File? {
   :file(file) = @content else return none
   file
 }
+
+// It's a file, or was one until it had to be examined afresh.
+pub fn Entry.is_file_on_record(self) -> Bool {
+  match @content {
+    :file(_) => true
+    :unknown(_) => @leftover is not none or @times_asked > 0
+    :folder(_) | :link(_) | :special => false
+  }
+}
+
+// What was asked for again has to be a file still, or it would count as done without being read.
+pub fn Entry.may_be(self, finding: Finding) -> Bool { @times_asked == 0 or finding is :file(_, _) }
 
 // The length and time by which its copy is known, once that's in the tree or left over.
 pub fn Entry.copy_version(self) -> Version? { @dated else @file()?.version }
@@ -84,7 +97,8 @@ fn content_of(finding: Finding) -> Content {
 
 fn Entry.record(edit self, attempt: Attempt) {
   match (attempt.job.task, attempt.outcome) {
-    (:inspect, :inspected(finding)) if @content is :unknown(_) => @content = content_of(finding)
+    (:inspect, :inspected(finding)) if @content is :unknown(_) and @may_be(finding) =>
+      @content = content_of(finding)
     (:list, :listed) if @content is :folder(_) => @content = :folder(is_listed: true)
     (:read(span), :copied) => @mark(span, :recovered)
     (:read(span), :unreadable(_)) =>
@@ -112,7 +126,21 @@ fn Entry.start_over(edit self) {
 
   // A copy that was on record is gone, and the disk may give the next one the same wrong time.
   leftover = if file.coverage.has_any_recovered() { file.version } else { @copy_version() }
-  self = Entry { path: @path, content: :unknown(may_be_folder: false), leftover }
+  self = Entry {
+    path: @path,
+    content: :unknown(may_be_folder: false),
+    leftover,
+    times_asked: @times_asked,
+  }
+}
+
+fn Entry.ask_again(edit self) {
+  if not @is_file_on_record() { fail Impossible {} }
+  self = Entry {
+    path: @path,
+    content: :unknown(may_be_folder: false),
+    times_asked: @times_asked + 1,
+  }
 }
 
 pub type Catalog {
@@ -169,7 +197,7 @@ pub fn subject(event: Event) -> EntryId {
     :stalled(job, _) => job.entry
     :tried(attempt) => attempt.job.entry
     :found(id, _) | :skipped(id, _) | :placed(id) | :started_over(id) => id
-    :name_taken(id) | :dated(id, _) => id
+    :name_taken(id) | :dated(id, _) | :asked_again(id) => id
   }
 }
 
@@ -215,6 +243,7 @@ spec fn learns_from(before: Entry, event: Event, after: Entry) -> Bool {
       before.content is :folder(_) and after.content is :folder(true)
     :started_over(_) =>
       before.content is :file(_) and not before.is_placed and after.content is :unknown(_)
+    :asked_again(_) => after.content is :unknown(_) and not after.is_placed
     else => if before.content is :file(was) {
       after.content is :file(now)
         and now.version == was.version
@@ -229,7 +258,7 @@ spec fn learns_from(before: Entry, event: Event, after: Entry) -> Bool {
 spec fn round_after(before: Entry, event: Event) -> Int {
   match event {
     :tried(Attempt { job, outcome: :unreachable(_), .. }) => job.round + 1
-    :tried(_) | :started_over(_) => 0
+    :tried(_) | :started_over(_) | :asked_again(_) => 0
     else => before.held_until
   }
 }
@@ -240,7 +269,7 @@ pub spec fn Entry.allows(self, event: Event) -> Bool {
     :started(_, _) | :limited(_) | :stalled(_, _) | :name_taken(_) | :dated(_, _) => true
     :tried(attempt) => match (attempt.job.task, attempt.outcome) {
       (_, :unreachable(_)) => true
-      (:inspect, :inspected(_)) => @content is :unknown(_)
+      (:inspect, :inspected(finding)) => @content is :unknown(_) and @may_be(finding)
       (:list, :listed) => @content is :folder(_)
       (:read(span), :copied | :unreadable(_)) => @has_gap(span)
       else => false
@@ -249,6 +278,7 @@ pub spec fn Entry.allows(self, event: Event) -> Bool {
     :skipped(_, span) => @has_gap(span)
     :placed(_) => @is_ready_to_place()
     :started_over(_) => @content is :file(_) and not @is_placed
+    :asked_again(_) => @is_file_on_record()
   }
 }
 
@@ -261,10 +291,12 @@ pub fn Catalog.apply(edit self, event: Event) {
 
   claim every id in (old @entries.size)..@entries.size { @entries[id].content is :unknown(_) }
 
-  // No event takes back a recovered byte, except the one for a file whose copy is gone.
+  // No event takes back a recovered byte, except those for a file whose copy is gone or no good.
   claim every id in 0..old @entries.size {
     every at: Int {
-      if (old @entries)[id].has_recovered(at) and event != :started_over(id) {
+      if (old @entries)[id].has_recovered(at)
+          and event != :started_over(id)
+          and event != :asked_again(id) {
         @entries[id].has_recovered(at)
       }
     }
@@ -331,6 +363,7 @@ pub fn Catalog.apply(edit self, event: Event) {
     :skipped(_, span) => @entries[id].skip(span)
     :placed(_) => @entries[id].place()
     :started_over(_) => @entries[id].start_over()
+    :asked_again(_) => @entries[id].ask_again()
     :name_taken(_) => {}
     :dated(_, version) => @entries[id].dated = version
   }

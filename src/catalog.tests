@@ -50,6 +50,33 @@ test "a file whose copy was lost starts over" {
   expect catalog.entries[1] == Entry { path: "a", content: :unknown(false), leftover }
 }
 
+test "a file that's asked for again is a name with all its tries, whatever had become of it" {
+  var catalog = half_read()
+  past: List<Event> = each(
+    [],
+    [tried(1, reading(40, 100), :unreachable(:changed), round: 3)],
+    [tried(1, reading(40, 100), :copied), :placed(1)],
+    [:started_over(1)],
+  )
+  for event in past { catalog.apply(event) }
+  for times_asked in 1..=2 {
+    catalog.apply(:asked_again(1))
+    expect catalog.entries[1] == Entry { path: "a", content: :unknown(false), times_asked }
+  }
+}
+
+test "only a file can be asked for again, and then it can't turn out to be anything else" {
+  var catalog = half_read()
+  catalog.apply(found(0, ["b"]))
+  for id in [0, 2] { expect catalog.apply(:asked_again(id)) fails Impossible {} }
+
+  catalog.apply(:asked_again(1))
+  catalog.apply(tried(1, :inspect, :inspected(file_of(7))))
+  catalog.apply(:started_over(1))
+  finding = each(Finding.folder, :link("b"), :special)
+  expect catalog.apply(tried(1, :inspect, :inspected(finding))) fails Impossible {}
+}
+
 test "listing a folder again adds only the new names" {
   var catalog = half_read()
   catalog.apply(found(0, ["b", "a", "b"]))

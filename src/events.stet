@@ -56,4 +56,5 @@ pub type Event =
   | name_taken(EntryId)    // Only older journals have this, and it's ignored.
   // Its copy has this length and time, as when a disk can't keep the original's time.
   | dated(EntryId, Version)
-  | limited(Text)  // The run that has just started goes by this file of limits.
+  | limited(Text)         // The run that has just started goes by this file of limits.
+  | asked_again(EntryId)  // Its copy is no good. It's to be examined afresh, and get a new one.

@@ -220,6 +220,7 @@ pub fn history_line(catalog: Catalog, event: Event) -> Text? {
     }
     :skipped(id, span) => "  skip {name_of(catalog.entries[id])} {range(span)}"
     :started_over(id) => "  start {name_of(catalog.entries[id])} again from the beginning"
+    :asked_again(id) => "  ask for {name_of(catalog.entries[id])} again"
     :stalled(_, _) | :found(_, _) | :placed(_) | :name_taken(_) | :dated(_, _) | :limited(_) => none
   }
 }

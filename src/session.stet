@@ -46,7 +46,10 @@ spec fn has_same_files(before: Catalog, after: Catalog) -> Bool {
 }
 
 fn Session.note(edit self, take event: Event) {
-  claim if event is not :started_over(_) { has_same_files(old @plan.catalog, @plan.catalog) }
+  claim if event is not :started_over(_) | :asked_again(_) {
+    has_same_files(old @plan.catalog, @plan.catalog)
+  }
+
   claim Plan.apply(event: event) returned _ and Journal.add(event: event) called
 
   @plan.apply(event) catch _ { panic("a run's own events follow from its plan") }
