@@ -14,8 +14,9 @@ pub const tree = "rescued"
 pub const copies = "incomplete"
 
 // The name keeps enough of the original to be recognized, in characters that any disk accepts. The
-// hash keeps it apart from every other file's, whatever they're called.
-pub fn copy_path(path: Str) -> Text {
+// hash keeps it apart from every other file's, whatever they're called. The number keeps a fresh
+// copy apart from the old ones, so that a failed read costs them nothing.
+pub fn copy_path(path: Str, times_asked: Size = 0) -> Text {
   (folder, name) = path.cut_last('/')
   var stem = ""
   for c in (name else folder).first_bytes(100).chars {
@@ -25,8 +26,12 @@ pub fn copy_path(path: Str) -> Text {
 
   var hash = sha256.Sha256.new()
   hash.add(path)
-  "{copies}/{stem}.{codec.hex(hash.digest()[..8])}.incomplete"
+  number = if times_asked == 0 { "" } else { ".{times_asked}" }
+  "{copies}/{stem}.{codec.hex(hash.digest()[..8])}{number}.incomplete"
 }
+
+// The copy that its records describe.
+pub fn current_copy(entry: Entry) -> Text { copy_path(entry.path, entry.times_asked) }
 
 fn tree_path(path: Str) -> Text { "{tree}/{path}" }
 
@@ -48,21 +53,14 @@ pub fn Destination.open_to_read(path: Path) -> Destination {
   Destination { top: io.Folder.open_to_read(path) }
 }
 
-// The bytes aren't safe until `sync` has returned. `leftover` is the entry's.
-pub fn Destination.write(
-  edit self,
-  path: Str,
-  file: File,
-  span: Span,
-  bytes: [u8],
-  leftover: Version?,
-) {
+// The bytes aren't safe until `sync` has returned.
+pub fn Destination.write(edit self, entry: Entry, file: File, span: Span, bytes: [u8]) {
   // Only missing bytes are ever written.
   require file.coverage.gap_at(span) is not none, bytes.size == span.size()
 
   // A copy that has recovered bytes is never made anew, and changes only within the span.
   claim before Destination.create(_, name, _) {
-    name == copy_path(path) and not file.coverage.has_any_recovered()
+    name == current_copy(entry) and not file.coverage.has_any_recovered()
   }
 
   // Nor is one of the file's length that the journal doesn't know, unless it's the leftover.
@@ -70,11 +68,11 @@ pub fn Destination.write(
     last Destination.version_at(_, asked) returned there
       and asked == name
       and if there is some(found) and found.length == file.version.length {
-        found == leftover and found != file.version
+        found == entry.leftover and found != file.version
       }
   }
 
-  claim before io.Folder.open_to_write(_, name) { name == copy_path(path) }
+  claim before io.Folder.open_to_write(_, name) { name == current_copy(entry) }
   claim before io.File.write_at(_, at, written) { at == span.start and written == bytes }
   claim never uses files except [
     files.read,
@@ -92,12 +90,12 @@ pub fn Destination.write(
     }
   }
 
-  claim if succeeds { @unsynced.has(copy_path(path)) }
+  claim if succeeds { @unsynced.has(current_copy(entry)) }
 
-  name = copy_path(path)
+  name = current_copy(entry)
   target = if file.coverage.has_any_recovered() {
     @top.open_to_write(name, create: false)
-  } else if @version_at(name) is some(found) and may_hold_bytes_of(file, found, leftover) {
+  } else if @version_at(name) is some(found) and may_hold_bytes_of(file, found, entry.leftover) {
     @adopt(name, file)
     @top.open_to_write(name, create: false)
   } else {
@@ -203,10 +201,10 @@ pub type CopyState = intact | lost | resized
 pub fn Destination.check_copy(self, entry: Entry, file: File) -> CopyState {
   // A copy is only lost if the disk says that there's none, and never because of an error.
   claim if succeeds and result is :lost {
-    any io.Folder.stat(_, name) returned none { name == copy_path(entry.path) }
+    any io.Folder.stat(_, name) returned none { name == current_copy(entry) }
   }
 
-  if @top.stat(copy_path(entry.path)) is some(stat) {
+  if @top.stat(current_copy(entry)) is some(stat) {
     return if stat.size == file.version.length { :intact } else { :resized }
   }
 
@@ -214,7 +212,9 @@ pub fn Destination.check_copy(self, entry: Entry, file: File) -> CopyState {
   if file.coverage.is_whole() and @is_in_tree(entry) { :intact } else { :lost }
 }
 
-pub fn Destination.version_of_copy(self, path: Str) -> Version? { @version_at(copy_path(path)) }
+pub fn Destination.version_of_copy(self, entry: Entry) -> Version? {
+  @version_at(current_copy(entry))
+}
 
 // Returns none unless there's a file of that name.
 fn Destination.version_at(self, name: Str) -> Version? {
@@ -229,6 +229,9 @@ fn Destination.version_at(self, name: Str) -> Version? {
 
 // Whether the file under its name is its copy. Any empty file will do for an empty one.
 fn Destination.is_in_tree(self, entry: Entry) -> Bool {
+  // A copy that's no good may have the very length and time of the fresh one.
+  if entry.times_asked > 0 { return false }
+
   // Nothing can have been moved to a name that this disk doesn't allow, or by way of a link.
   there = @version_at(tree_path(entry.path)) catch io.Error { reason: :invalid | :link, .. } {
     none
@@ -287,7 +290,7 @@ fn Destination.make_folders_for(self, entry: Entry, edit made: Set<Text>) {
 
 // Adds what has to be synced to `changed`.
 fn Destination.move(self, entry: Entry, file: File, edit changed: Set<Text>) {
-  (name, target) = (copy_path(entry.path), tree_path(entry.path))
+  (name, target) = (current_copy(entry), tree_path(entry.path))
   if file.version.length == 0 {
     if not @is_in_tree(entry) {
       empty = @top.create_new(target, replacing: none, mode: mode_for(file))

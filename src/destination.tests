@@ -19,18 +19,18 @@ fn Destination.recover(
   edit file: File,
   start: Size,
   text: Str,
-  leftover: Version? = none,
+  times_asked: Size = 0,
 ) {
   span = Span { start, end: start + text.size }
-  @write(path, file, span, text, leftover)
+  @write(Entry { path, content: :file(file), times_asked }, file, span, text)
   expect file.coverage.mark(span, :recovered)
   @sync()
 }
 
-fn Destination.whole(edit self, path: Str, text: Str) -> Entry {
+fn Destination.whole(edit self, path: Str, text: Str, times_asked: Size = 0) -> Entry {
   var file = new_file(text.size)
-  if not text.is_empty() { @recover(path, edit file, 0, text) }
-  Entry { path, content: :file(file) }
+  if not text.is_empty() { @recover(path, edit file, 0, text, times_asked) }
+  Entry { path, content: :file(file), times_asked }
 }
 
 fn Destination.state_of(self, path: Str, file: File) -> CopyState {
@@ -253,6 +253,26 @@ test "another file in the tree doesn't pass for a copy that's gone" {
   expect to.state_of("a", file) == :lost
 }
 
+test "a fresh copy is built beside the old ones, and takes none of their bytes" {
+  var to = new_destination()
+  for times_asked, text in ["abcde", "XY", "z"] {
+    var file = new_file(6)
+    to.recover("a", edit file, 0, text, times_asked)
+  }
+
+  expect [0, 1, 2].map(times_asked => to.top.read_text(copy_path("a", Size(times_asked))))
+    == ["abcde\0", "XY\0\0\0\0", "z\0\0\0\0\0"]
+}
+
+test "an old copy of the same length and time doesn't pass for a fresh one that's gone" {
+  var to = new_destination()
+  expect to.place([to.whole("a", "junk")]) == [none]
+  entry = to.whole("a", "text", times_asked: 1)
+  to.top.remove(current_copy(entry))
+  expect entry.file() is some(file) and to.check_copy(entry, file) == :lost
+  expect to.place([entry]) is [some(io.Error { reason: :missing, .. })]
+}
+
 test "a damaged timestamp doesn't cost a file its bytes" {
   var to = new_destination(), file = new_file(3)
   file.version.modified_nanos = each(-1, 0, 1_000_000_000)
@@ -284,3 +304,4 @@ expect copy_path("a/.x").starts_with("incomplete/_x.") and copy_path("a/.x") != 
 
 // A later version has to find the copies that this one made.
 expect copy_path("mapas/rua.png") == "incomplete/rua.png.783ec1640a78895c.incomplete"
+expect copy_path("mapas/rua.png", 2) == "incomplete/rua.png.783ec1640a78895c.2.incomplete"

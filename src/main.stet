@@ -68,16 +68,19 @@ claim before Plan.apply(_, event) {
 claim before Plan.apply(plan, event) {
   if event is :started_over(id) and plan.catalog.entries.get(id) is some(entry) {
     (every at: Int { not entry.has_recovered(at) })
-      or (last Destination.check_copy(_, checked, _) returned :lost and checked.path == entry.path)
+      or (last Destination.check_copy(_, checked, _) returned :lost
+        and checked.path == entry.path
+        and checked.times_asked == entry.times_asked)
   }
 }
 
 // A read only counts as good once that span has been written to that file's copy.
 claim before Plan.apply(plan, event) {
   if event is :tried(Attempt { job, outcome: :copied, .. }) {
-    last Destination.write(_, path, _, span, _, _) returned _
+    last Destination.write(_, written, _, span, _) returned _
       and plan.catalog.entries.get(job.entry) is some(entry)
-      and path == entry.path
+      and written.path == entry.path
+      and written.times_asked == entry.times_asked
       and job.task == :read(span)
   }
 }

@@ -142,7 +142,7 @@ fn file_lines(entry: Entry, file: File) -> List<Text> {
   var lines: List<Text> = [
     "length {file.coverage.length} = {tally.recovered} recovered + {tally.missing} missing",
   ]
-  if file.coverage.has_any_recovered() { lines.push("copy {destination.copy_path(entry.path)}") }
+  if file.coverage.has_any_recovered() { lines.push("copy {destination.current_copy(entry)}") }
   for stretch in file.coverage.stretches {
     lines.push(match stretch.status {
       :recovered => "recovered {range(stretch.span)}"

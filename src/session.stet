@@ -35,10 +35,11 @@ pub fn Session.new(
   Session { plan, journal, destination, saved_at: Clock.monotonic() }
 }
 
-// Every entry has the path that it had, and every file is the same version.
+// Every entry has the path and the copy that it had, and every file is the same version.
 spec fn has_same_files(before: Catalog, after: Catalog) -> Bool {
   before.entries.size <= after.entries.size and every id, entry in before.entries {
     after.entries[id].path == entry.path
+      and after.entries[id].times_asked == entry.times_asked
       and if entry.content is :file(was) {
         after.entries[id].content is :file(now) and now.version == was.version
       }
@@ -81,7 +82,7 @@ fn Session.date_whole_copies(edit self) {
   for id in @to_place.keys() {
     entry = @plan.catalog.entries[id]
     expected = entry.copy_version() else continue
-    found = @destination.version_of_copy(entry.path) else continue
+    found = @destination.version_of_copy(entry) else continue
     if found.length == expected.length and found != expected { @note(:dated(id, found)) }
   }
 }
@@ -135,14 +136,14 @@ fn Session.check_copy(edit self, id: EntryId) {
     if entry.last_trouble is not some(:changed) { return }
 
     // Nothing of the old version is on record. Any copy of it mustn't be mixed with the new one.
-    if @destination.version_of_copy(entry.path) is some(found) { @note(:dated(id, found)) }
+    if @destination.version_of_copy(entry) is some(found) { @note(:dated(id, found)) }
     @note(:started_over(id))
     return
   }
 
   match @destination.check_copy(entry, file) {
     :intact => {}
-    :resized => fail AlteredCopy { path: destination.copy_path(entry.path) }
+    :resized => fail AlteredCopy { path: destination.current_copy(entry) }
     :lost => {
       say("the copy of {report.name_of(entry)} is gone, so it will be read again")
       @note(:started_over(id))
@@ -258,9 +259,9 @@ fn Session.attempt(
   }
 
   // What's written is the reader's latest answer, to a request for that span of that file.
-  claim before Destination.write(_, path, file, span, bytes, _) {
+  claim before Destination.write(_, entry, file, span, bytes) {
     last Drive.send(_, request) returned _
-      and request == :read(path, file.version, span)
+      and request == :read(entry.path, file.version, span)
       and last Drive.next_reply returned :bytes(answer)
       and answer == bytes
   }
@@ -313,7 +314,7 @@ fn Session.keep(edit self, job: Job, span: Span, bytes: [u8]) -> Outcome {
   entry = @plan.catalog.entries[job.entry]
 
   // allow(slow-guard): a file's few stretches are quick to check, beside a read from a drive.
-  @destination.write(entry.path, @file_of(job), span, bytes, entry.leftover) catch e {
+  @destination.write(entry, @file_of(job), span, bytes) catch e {
     // One file's length, which may be nonsense, mustn't stop the others.
     if e.reason is :too_large {
       return :unreachable(:error("it's too large for the destination"))
