@@ -241,8 +241,9 @@ fn Destination.is_in_tree(self, entry: Entry) -> Bool {
   found == entry.copy_version() or (found.length == 0 and entry.file()?.version.length == 0)
 }
 
-// Puts folders and whole files in the rescued tree, durably, and replaces nothing that's there.
-// Returns why for each that the tree can't take, as when this disk doesn't allow its name.
+// Puts folders and whole files in the rescued tree, durably. Only a file that was asked for again
+// replaces what's there. Returns why for each that the tree can't take, as when this disk doesn't
+// allow its name.
 pub fn Destination.place(self, entries: [Entry]) -> List<io.Error?> {
   require @unsynced.is_empty(), entries.all(entry => entry.is_ready_to_place())
 
@@ -251,10 +252,10 @@ pub fn Destination.place(self, entries: [Entry]) -> List<io.Error?> {
   var refusals = entries.map(entry => refusal_of(() => @make_folders_for(entry, edit folders)))
   @top.sync_all(folders.keys())
 
-  var changed = Set.of([Text(copies)])
+  var changed = Set.of([Text(copies)]), listings = Listings()
   for i, entry in entries {
     if refusals[i] is none and entry.file() is some(file) {
-      refusals[i] = refusal_of(() => @move(entry, file, edit changed))
+      refusals[i] = refusal_of(() => @move(entry, file, edit changed, edit listings))
     }
   }
 
@@ -289,15 +290,21 @@ fn Destination.make_folders_for(self, entry: Entry, edit made: Set<Text>) {
 }
 
 // Adds what has to be synced to `changed`.
-fn Destination.move(self, entry: Entry, file: File, edit changed: Set<Text>) {
+fn Destination.move(
+  self,
+  entry: Entry,
+  file: File,
+  edit changed: Set<Text>,
+  edit listings: Listings,
+) {
   (name, target) = (current_copy(entry), tree_path(entry.path))
-  if file.version.length == 0 {
+  if entry.times_asked > 0 {
+    @replace_old_copies(entry, file, edit listings)
+  } else if file.version.length == 0 {
     if not @is_in_tree(entry) {
       empty = @top.create_new(target, replacing: none, mode: mode_for(file))
       keep_time(empty, file.version)
     }
-
-    changed.add(target)
   } else if @top.stat(name) is some(stat) {
     if stat.size != file.version.length { fail @top.error(name, :changed) }
     @top.rename_new(name, target, durable: false)
@@ -305,5 +312,38 @@ fn Destination.move(self, entry: Entry, file: File, edit changed: Set<Text>) {
     fail @top.error(name, :missing)
   }
 
+  if file.version.length == 0 { changed.add(target) }
   changed.add(parent_of(target))
+}
+
+// The names in each folder of the tree that has been listed.
+type Listings = Map<Text, Set<Text>>
+
+fn Destination.replace_old_copies(self, entry: Entry, file: File, edit listings: Listings) {
+  (name, target) = (current_copy(entry), tree_path(entry.path))
+  if file.version.length == 0 { keep_time(@create(name, file), file.version) }
+  stat = @top.stat(name) else fail @top.error(name, :missing)
+  if stat.size != file.version.length { fail @top.error(name, :changed) }
+
+  for earlier in 0..entry.times_asked {
+    @top.remove(copy_path(entry.path, earlier), durable: false)
+  }
+
+  if @has_very_path(entry.path, edit listings) {
+    @top.rename(name, target, durable: false)
+  } else {
+    @top.rename_new(name, target, durable: false)
+  }
+}
+
+// Only a listing can tell, since a disk that ignores capitals finds another file under that path.
+fn Destination.has_very_path(self, path: Str, edit listings: Listings) -> Bool {
+  var folder = Text(tree)
+  for name in path.split('/') {
+    names = listings.get_or_insert_by(folder, () => Set.of(@top.list_names(folder)))
+    if not names.has(name) { return false }
+    folder.add("/{name}")
+  }
+
+  true
 }

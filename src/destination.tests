@@ -264,6 +264,61 @@ test "a fresh copy is built beside the old ones, and takes none of their bytes" 
     == ["abcde\0", "XY\0\0\0\0", "z\0\0\0\0\0"]
 }
 
+test "a whole fresh copy replaces the old ones for good, and nothing else" {
+  var to = new_destination(), partial = new_file(6)
+  expect to.place([to.whole("a/b", each("junk", "", "longer junk")), to.whole("a/c", "other")])
+    == [none, none]
+  to.recover("a/b", edit partial, 0, "abc", times_asked: 1)
+  match each("kept", "removed", "linked") {
+    "removed" => io.remove("to/rescued/a/b")
+    "linked" => {
+      io.remove("to/rescued/a/b")
+      file_details.make_symlink("c", "to/rescued/a/b")
+    }
+    else => {}
+  }
+
+  text = each("text", "")
+  expect to.place([to.whole("a/b", text, times_asked: 2)]) == [none]
+
+  Disk.restart(each(0..10))
+  expect io.read_text("to/rescued/a/b") == text and io.read_text("to/rescued/a/c") == "other"
+  expect io.list_names("to/incomplete").is_empty()
+  expect file_details.metadata("to/rescued/a/b", false) is some(found)
+    and found.mode == 0o640
+    and found.modified == FileTime.from_seconds(1_000, 5)
+}
+
+test "a fresh copy that has been cut short replaces nothing" {
+  var to = new_destination()
+  expect to.place([to.whole("a", "junk")]) == [none]
+  _ = to.whole("a", "more", times_asked: 1)
+  entry = to.whole("a", "text", times_asked: 2)
+  to.top.save(current_copy(entry), "te")
+  expect to.place([entry]) is [some(io.Error { reason: :changed, .. })]
+  expect to.top.read_text("rescued/a") == "junk" and to.top.read_text(copy_path("a", 1)) == "more"
+}
+
+test "a fresh copy doesn't replace another file that this disk can't tell from it" {
+  Fs.ignores_case = true
+  var to = new_destination()
+  (first, twin) = each(("ata", "ATA"), ("atas/a", "ATAS/a"))
+  if each(true, false) { expect to.place([to.whole(first, "junk")]) == [none] }
+  entries: List<Entry> = [to.whole(first, "first", 1), to.whole(twin, each("other", ""), 1)]
+  expect to.place(entries) is [none, some(io.Error { reason: :exists, .. })]
+  expect to.place(entries[1..]) is [some(io.Error { reason: :exists, .. })]
+  expect to.top.read_text(tree_path(first)) == "first"
+}
+
+test "a fresh copy waits if anything but a file or a link is in its way" {
+  var to = new_destination()
+  obstacle = each(Obstacle.all)
+  entry = to.whole(obstacle.put_in_the_way(), "fresh", times_asked: 1)
+  is_placed = to.place([entry]) == [none]
+  expect is_placed == (obstacle is :file_there | :link_there)
+  expect to.top.read_text(if is_placed { "rescued/a/b" } else { current_copy(entry) }) == "fresh"
+}
+
 test "an old copy of the same length and time doesn't pass for a fresh one that's gone" {
   var to = new_destination()
   expect to.place([to.whole("a", "junk")]) == [none]
