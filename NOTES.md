@@ -90,7 +90,7 @@
 - A forecast checks that each copy is there, and counts a file that has lost its copy as a name.
 - A forecast doesn't say whether the run would be refused. Among equal counts, `"."` comes first.
 - For `--again`, a file on record is one that has been examined, even if it has since started over. A
-  name that has never been examined isn't one. The option is refused if it's given twice.
+  name that has never been examined isn't one. A run with it is refused if any option is repeated.
 - The request is saved as the run begins, for all of its files at once, and the run then says how many
   there are. A run that's refused, or killed before that, has asked for nothing. Each run with the
   option starts its files over, even those that an earlier one has partly read again.

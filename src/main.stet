@@ -4,14 +4,16 @@ import error
 import exec
 import io
 import system
+import ./again
 import ./catalog { Catalog }
 import ./destination { Destination }
 import ./drive { Drive }
-import ./events { Attempt, Name }
+import ./events { Attempt, EntryId, Name }
 import ./forecast
 import ./interrupt { Interrupt }
 import ./journal { Journal }
 import ./limits { Limits, Tries }
+import ./patterns { Pattern }
 import ./plan { Plan }
 import ./priorities { Priorities }
 import ./reader
@@ -36,6 +38,7 @@ data Options {
   timeout: Timeout = default_timeout,  // how long to wait for one read
   tries: Tries = default_tries,  // how often to try each byte, counting earlier runs
   moved: Bool,  // go on although the source is mounted somewhere else, or has new names
+  again: Text?,  // read the files that this covers again, and replace their copies
 }
 
 data Proposal {
@@ -47,7 +50,7 @@ data Proposal {
 type Timeout = Duration where it > 0s, "has to be more than 0s"
 
 Command is cli.Cli
-Options is cli.Cli { to as "--to FOLDER" }
+Options is cli.Cli { to as "--to FOLDER", again as "--again PATTERN" }
 Proposal is cli.Cli
 
 table Ending | exit_code: u8 {
@@ -154,6 +157,31 @@ fn report_unmatched(limits: Limits, catalog: Catalog) {
   }
 }
 
+fn read_again(text: Str) -> Pattern {
+  again.read_pattern(text) catch e {
+    fail Refusal { message: "can't use the pattern {quoted(text)}: {e.reason}" }
+  }
+}
+
+fn files_to_read_again(catalog: Catalog, pattern: Pattern) -> List<EntryId> {
+  ids = again.files_asked_for(pattern, catalog.entries)
+  if ids.is_empty() {
+    fail Refusal { message: "the pattern {quoted(pattern.line)} covers no file on record" }
+  }
+
+  ids
+}
+
+// Opening a rescue would create or write to its journal, so this only reads it.
+fn check_covers_a_file(to: Path, pattern: Pattern) {
+  var catalog = Catalog.new()
+  if journal.exists(to) {
+    catalog = journal.read(to, (_, _) => {}) catch error.Error { cause: :missing, .. } { catalog }
+  }
+
+  _ = files_to_read_again(catalog, pattern)
+}
+
 // A new destination is private, since the permissions of the source's folders aren't kept.
 fn prepare_destination(to: Path) {
   if not io.exists(to) { io.make_private_folders(to) }
@@ -217,14 +245,16 @@ fn open_session(
   take priorities: Priorities,
   take limits: Limits,
   may_have_moved: Bool,
+  asked_for: Pattern?,
   edit drive: Drive,
   edit interrupt: Interrupt,
 ) -> Session {
   // A new name either stops the run before it has begun, or is passed on to join the rescue.
-  claim before Session.begin(_, _, joining) {
+  claim before Session.begin(_, _, joining, _) {
     last new_names_at_top returned seen and joining == seen and (may_have_moved or seen.is_empty())
   }
 
+  if asked_for is some(pattern) { check_covers_a_file(to, pattern) }
   prepare_destination(to)
   (journal, catalog) = Journal.open(to) catch error.Error { cause: :busy, .. } {
     fail Refusal { message: "another rescue is using that destination" }
@@ -236,8 +266,14 @@ fn open_session(
     check_is_same_folder(catalog.source else source, source, new_names)
   }
 
+  ids: List<EntryId> = if asked_for is some(pattern) {
+    files_to_read_again(catalog, pattern)
+  } else {
+    []
+  }
+
   var session = Session.new(Plan.new(catalog, priorities, limits), journal, Destination.open(to))
-  session.begin(source, new_names) catch AlteredCopy(altered) {
+  session.begin(source, new_names, ids) catch AlteredCopy(altered) {
     fail Refusal {
       message: "{quoted(altered.path)} has been altered. Move it away to have its file read again",
     }
@@ -260,13 +296,22 @@ fn rescue(source: Path, to: Path, options: Options, edit interrupt: Interrupt) -
   }
 
   limits = limits_from(options.limits, options.tries)
+  asked_for = options.again.map(text => read_again(text))
   var drive = Drive.new(source, to, options.timeout)
   found = drive.probe(() => not interrupt.has_come()) catch drive.Absent(absent) {
     fail Refusal { message: "can't rescue {quoted("{source}")}: {absent.trouble.words()}" }
   }
 
-  var session =
-    open_session(to, found.real_path, priorities, limits, options.moved, edit drive, edit interrupt)
+  var session = open_session(
+    to,
+    found.real_path,
+    priorities,
+    limits,
+    options.moved,
+    asked_for,
+    edit drive,
+    edit interrupt,
+  )
   if io.stat(to)?.device == found.device {
     say("the destination is on the same file system as the source. Another disk would be safer")
   }
@@ -305,10 +350,16 @@ fn conclude(plan: Plan, to: Path, halt: Halt, options: Options) -> Ending {
     Console.print("What's missing is listed in {quoted("{to}/{map_name}")}.")
   }
 
+  command = if options.again is none {
+    "the same command"
+  } else {
+    "the same command without --again"
+  }
+
   match halt {
-    :interrupted => say("interrupted. Run the same command to go on")
+    :interrupted => say("interrupted. Run {command} to go on")
     :drive_gone(trouble) =>
-      say("the source has gone ({trouble.words()}). Reconnect it, and run the same command")
+      say("the source has gone ({trouble.words()}). Reconnect it, and run {command}")
     :nothing_left => {
       for line in plan.priorities.unmatched(plan.catalog.entries.map(entry => entry.path[..])) {
         say("nothing that was found matches the priority {quoted(line)}")
@@ -397,8 +448,18 @@ fn serve(source: Path, to: Path) -> u8 {
   0
 }
 
+// A second --again would quietly take the first one's place, and leave a bad copy as it is.
+fn read_command() -> Command {
+  command = cli.read<Command>("rescue")
+  if command is :run(_, options) and options.again is not none {
+    return cli.read<Command>("rescue", reject_repeats: true)
+  }
+
+  command
+}
+
 fn main() -> u8 {
-  match cli.read<Command>("rescue") catch e { return cli.report(e) } {
+  match read_command() catch e { return cli.report(e) } {
     :run(source, options) => interrupt.watch((edit asked) => {
       run(source.path(), options.to.path(), options, edit asked).exit_code
     })

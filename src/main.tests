@@ -1427,3 +1427,107 @@ test "the forecast foresees the skip after a read that was cut off" with scenari
     _ = checked_forecast("--tries 2")
   })
 }
+
+fn names_in(folder: Path) -> List<Text> {
+  scenarios.main_host().run_function(() => io.list_names(folder))
+}
+
+test "a file is read again as the drive has it now, and no other is" with scenarios {
+  files: List<(Str, [u8])> = [
+    ("drive/atas/jan.txt", "hello\n"),
+    ("drive/atas/fev.txt", "hi\n"),
+    ("drive/mapas/rua.png", "0123456789"),
+  ]
+  on_machine(main, files, () => {
+    _ = complete_run("drive", files: 3, bytes: 19)
+
+    write_file("to/rescued/atas/jan.txt", "oops")
+    write_file("to/rescued/mapas/rua.png", "my own notes")
+    expect complete_run("drive", files: 3, bytes: 19, options: "--again /atas/jan.txt")
+      .contains("1 file will be read again")
+    expect read_file("to/rescued/atas/jan.txt") == "hello\n"
+    expect run_command("run to/rescued --to count1") is CommandResult { exit_code: 0, stdout, .. }
+      and stdout == "Files: 3 whole, 0 incomplete. Bytes: 21 recovered, 0 missing.\n"
+
+    write_file("drive/atas/fev.txt", "hi there\n")
+    write_file("drive/atas/mar.txt", "new")
+    write_file("drive/mapas/rua.png", "01234")
+    _ = complete_run("drive", files: 3, bytes: 25, options: "--again ATAS")
+    expect names_in("to/rescued/atas") == ["fev.txt", "jan.txt"]
+      and names_in("to/incomplete").is_empty()
+    expect read_file("to/rescued/atas/fev.txt") == "hi there\n"
+    expect read_file("to/rescued/mapas/rua.png") == "my own notes"
+
+    expect refusal("drive --to to --again /mapsa").contains("mapsa")
+    expect complete_run("drive", files: 3, bytes: 25).contains("nothing was read")
+    expect run_command("run to/rescued --to count2") is CommandResult { exit_code: 0, stdout, .. }
+      and stdout == "Files: 3 whole, 0 incomplete. Bytes: 27 recovered, 0 missing.\n"
+
+    // Each has been examined and read once for each time.
+    expect ["atas/jan.txt", "atas/fev.txt", "mapas/rua.png", "atas"].map(path => attempts_on(path))
+      == [6, 4, 2, 2]
+    expect run_command("history to").stdout.count("  ask for \"atas/jan.txt\" again\n") == 2
+  })
+}
+
+fn everything() -> (List<(Text, List<u8>)>, List<Text>) {
+  (all_files(), scenarios.main_host().edit_disk(disk => disk.folders.keys()))
+}
+
+test "with no rescue yet, asking for a file again is refused, and creates nothing" with scenarios {
+  on_machine(main, [("drive/ata.txt", "hello\n")], () => {
+    in_the_way = each("elsewhere", "to", "to/notes", "to/journal/diary")
+    write_file(in_the_way, "someone's work")
+    before = everything()
+    expect refusal("drive --to to --again ata.txt").contains("\"ata.txt\"")
+    expect everything() == before
+  })
+}
+
+test "a pattern that covers no file on record is refused, and changes nothing" with scenarios {
+  with_drive(() => {
+    write_file("faults", "fail inspect atas/junho.txt")
+    expect run_rescue().exit_code == 1
+    write_file("drive/new", "new")
+    before = everything()
+    for wanted in ["/atas", "junho.txt", "new", "/", "!mapa.png"] {
+      expect refusal("drive --to to --moved --again {wanted}").contains(quoted(wanted))
+    }
+
+    expect refusal("drive --to to --moved --again vazio --again mapa.png").contains("twice")
+    expect everything() == before
+  })
+}
+
+test "a run that's refused for another reason has asked for nothing" with scenarios {
+  with_drive(() => {
+    rescue_all_but_a_block()
+    before = saved_events()
+    write_file(each("drive/new", "to/{destination.copy_path("mapa.png")}"[..]), "in the way")
+    _ = refusal("drive --to to --again atas")
+    expect saved_events() == before
+  })
+}
+
+test "what's no longer a file on the drive keeps its old copy, and isn't called rescued"
+    with scenarios {
+  with_drive(() => {
+    expect run_rescue().exit_code == 0
+    move("drive/atas/junho.txt", "aside")
+    match each("gone", "folder", "link") {
+      "folder" => write_file("drive/atas/junho.txt/inside", "text")
+      "link" => scenarios.main_host().run_function(() => {
+        file_details.make_symlink("../vazio", "drive/atas/junho.txt")
+      })
+      else => {}
+    }
+
+    expect run_rescue("--again atas").exit_code == 1 and run_rescue().exit_code == 1
+    expect read_file("to/rescued/atas/junho.txt") == "ata de junho"
+
+    scenarios.main_host().run_function(() => io.remove_tree("drive/atas/junho.txt"))
+    write_file("drive/atas/junho.txt", "back")
+    expect run_rescue(each("--tries 5", "--again atas")).exit_code == 0
+    expect read_file("to/rescued/atas/junho.txt") == "back"
+  })
+}

@@ -108,8 +108,8 @@ pub data AlteredCopy { path: Text }
 
 // Settles whatever the last run left unfinished, and whatever has been done to its copies since.
 // `new_names` have appeared in the top folder, and join the rescue. forecast.settled has to foresee
-// what this records.
-pub fn Session.begin(edit self, source: Str, new_names: [Name]) {
+// what this records, apart from the files that are asked for `again`.
+pub fn Session.begin(edit self, source: Str, new_names: [Name], again: [EntryId]) {
   claim if succeeds and not new_names.is_empty() {
     any Session.note(_, event) returned _ { event is :found(0, names) and names == new_names }
   }
@@ -118,6 +118,7 @@ pub fn Session.begin(edit self, source: Str, new_names: [Name]) {
   @note(:started(source, Clock.now()))
   if not @plan.limits.text.is_empty() { @note(:limited(@plan.limits.text)) }
   if not new_names.is_empty() { @note(:found(0, new_names)) }
+  for id in again { @note(:asked_again(id)) }
   for id in 0..@plan.catalog.entries.size {
     @check_copy(id)
     if @plan.catalog.entries[id].is_ready_to_place() { @to_place.add(id) }
@@ -126,6 +127,11 @@ pub fn Session.begin(edit self, source: Str, new_names: [Name]) {
   // A lost copy has to be on record before a new one takes its name, or after a crash the new
   // one's zeros would pass for the old one's bytes.
   @save()
+  if not again.is_empty() {
+    say(
+      "{again.size.with_noun("file", "files")} will be read again. Later runs go on without --again"
+    )
+  }
 }
 
 fn Session.check_copy(edit self, id: EntryId) {
@@ -278,6 +284,8 @@ fn Session.attempt(
     })
 
     match (job.task, reply) {
+      (:inspect, :inspected(finding)) if not @plan.catalog.entries[job.entry].may_be(finding) =>
+        return :unreachable(:error("it's no longer a file"))
       (:inspect, :inspected(finding)) => return :inspected(finding)
       (:list, :names(names)) => @note(:found(job.entry, names))
       (:list, :listed) => return :listed

@@ -1,0 +1,19 @@
+// Which files `run --again` asks for.
+import ./catalog { Entry }
+import ./events { EntryId }
+import ./patterns { Line, Pattern, spelled_plainly }
+
+pub fn read_pattern(text: Str) -> Pattern { Pattern.read(text, Line { number: 1, text }) }
+
+pub fn asks_for(pattern: Pattern, entry: Entry) -> Bool {
+  entry.is_file_on_record() and pattern.covers(spelled_plainly(entry.path))
+}
+
+pub fn files_asked_for(pattern: Pattern, entries: [Entry]) -> List<EntryId> {
+  var ids = List<EntryId>()
+  for id, entry in entries {
+    if asks_for(pattern, entry) { ids.push(id) }
+  }
+
+  ids
+}
