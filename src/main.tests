@@ -1531,3 +1531,87 @@ test "what's no longer a file on the drive keeps its old copy, and isn't called 
     expect read_file("to/rescued/atas/junho.txt") == "back"
   })
 }
+
+fn junk() -> List<u8> { List.filled(map_size, u8(7)) }
+
+// Gives a copy other bytes, but its file's own length and time, as a loose cable does.
+fn garble(name: Str, bytes: [u8]) {
+  scenarios.main_host().edit_disk(disk => disk.files["to/{name}"] = bytes)
+}
+
+// Leaves mapa.png with a copy that's no good, and returns that copy's name.
+fn rescue_junk(is_whole: Bool) -> Text {
+  if is_whole { expect run_rescue().exit_code == 0 } else { rescue_all_but_a_block() }
+  name = if is_whole { "rescued/mapa.png" } else { destination.copy_path("mapa.png") }
+  garble(name, junk())
+  name
+}
+
+test "the old copy is kept until the fresh one is whole, and isn't counted" with scenarios {
+  with_drive(() => {
+    old_copy = rescue_junk(is_whole: each(true, false))
+    write_file("faults", "fail read mapa.png 0")
+    for times_asked in 1..=2 {
+      expect run_rescue("--again *.png").exit_code == 1
+      expect read_file_bytes("to/{old_copy}") == junk()
+      expect read_file("to/missing.txt") == """
+        Rescue of "/here/drive"
+        Files: 2 whole, 1 incomplete. Bytes: 95,916 recovered, 4,096 missing.
+
+        incomplete "mapa.png"
+          length 100000 = 95904 recovered + 4096 missing
+          copy {destination.copy_path("mapa.png", times_asked)}
+          missing 0..4096 (4 failures)
+          recovered 4096..100000
+          asked for again, so any other copy is an old one
+          last trouble: Input/output error
+
+        """
+    }
+
+    write_file("faults", "")
+    expect run_rescue("--tries 5").exit_code == 0 and names_in("to/incomplete").is_empty()
+    expect_all_rescued()
+  })
+}
+
+test "whatever has become of a file's copy, asking for it again gives a good one" with scenarios {
+  with_drive(() => {
+    rescue_all_but_a_block()
+    copy_path = "to/{destination.copy_path("mapa.png")}"
+    match each("cut short", "gone", "started over", "name taken", "tree gone") {
+      "cut short" => write_file(copy_path, "saved over")
+      "gone" => remove_file(copy_path)
+      "started over" => {
+        remove_file(copy_path)
+        expect run_with_limits("0 *.png").exit_code == 1
+      }
+      "name taken" => {
+        take_the_name()
+        expect run_rescue().exit_code == 1
+      }
+      else => {
+        expect run_rescue().exit_code == 0
+        move("to/rescued", "handed_on")
+      }
+    }
+
+    expect run_rescue("--again * --tries 1").exit_code == 0 and names_in("to/incomplete").is_empty()
+    expect_all_rescued()
+  })
+}
+
+test "a file that's asked for again and left out waits, with its old copy" with scenarios {
+  with_drive(() => {
+    old_copy = rescue_junk(is_whole: each(true, false))
+    before = attempts()
+    expect run_with_limits("0 *.png", "--again mapa.png").exit_code == 1
+    expect attempts() == before and read_file_bytes("to/{old_copy}") == junk()
+    expect run_command("map to").stdout.contains("\nleft out \"mapa.png\"\n  asked for again")
+    expect checked_forecast("").starts_with("Attempts: 4. ")
+
+    write_file("faults", "")
+    expect run_rescue("--tries 5").exit_code == 0
+    expect_all_rescued()
+  })
+}

@@ -34,7 +34,7 @@ pub fn section_in(map: Str, path: Str) -> Section? {
       ["missing", ends, "(not", "read", "yet)"] => section.ranges.push(range(ends, 0))
       ["missing", ends, count, "failure)" | "failures)"] =>
         section.ranges.push(range(ends, number(count[1..])))
-      ["last", "trouble:", ..] => {}
+      ["last", "trouble:", ..] | ["asked", "for", "again,", ..] => {}
       else => panic("the map has an unknown line: {line}")
     }
   }

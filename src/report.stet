@@ -172,6 +172,10 @@ fn section(entry: Entry, limits: Limits) -> Text? {
   }
 
   if limits.leaves_out(entry) { heading = "left out" }
+  if entry.times_asked > 0 {
+    lines.push("asked for again, so any other copy is an old one")
+  }
+
   if entry.last_trouble is some(trouble) { lines.push("last trouble: {trouble.words()}") }
   "\n{heading} {name_of(entry)}\n{lines.map(line => "  {line}\n").join("")}"
 }
