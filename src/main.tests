@@ -1532,11 +1532,17 @@ test "what's no longer a file on the drive keeps its old copy, and isn't called 
   })
 }
 
+fn stat_of(name: Str) -> system.Stat? {
+  scenarios.main_host().run_function(() => io.Folder.open_to_read("to").stat(name))
+}
+
 fn junk() -> List<u8> { List.filled(map_size, u8(7)) }
 
 // Gives a copy other bytes, but its file's own length and time, as a loose cable does.
 fn garble(name: Str, bytes: [u8]) {
+  before = stat_of(name)
   scenarios.main_host().edit_disk(disk => disk.files["to/{name}"] = bytes)
+  expect stat_of(name) == before
 }
 
 // Leaves mapa.png with a copy that's no good, and returns that copy's name.
@@ -1612,6 +1618,88 @@ test "a file that's asked for again and left out waits, with its old copy" with 
 
     write_file("faults", "")
     expect run_rescue("--tries 5").exit_code == 0
+    expect_all_rescued()
+  })
+}
+
+test "however a run with --again is stopped, the next one finishes without it" with scenarios {
+  with_drive(() => {
+    old_copy = rescue_junk(is_whole: each(true, false))
+    write_file("faults", "hang {each("inspect mapa.png", "read mapa.png 70000")}")
+    process = start_command("run drive --to to --again mapa.png")
+    wait(15s)
+    match each(Cut.ctrl_c, :killed, :power_cut) {
+      :ctrl_c => {
+        process.signal(:int)
+        expect process.wait_for_exit(1s) == 130
+          and process.stderr().contains("command without --again")
+      }
+      :killed => {
+        process.signal(:kill)
+        expect process.wait_for_exit(1s) is not none
+      }
+      else => power_loss()
+    }
+
+    expect read_file_bytes("to/{old_copy}") == junk()
+    write_file("faults", "")
+    expect run_rescue().exit_code == 0 and names_in("to/incomplete").is_empty()
+    expect_all_rescued()
+  })
+}
+
+test "a fresh copy's move is saved at once, so a power cut doesn't cost another read"
+    with scenarios {
+  with_drive(() => {
+    _ = rescue_junk(is_whole: true)
+    write_file("faults", "500 read mapa.png 0\nhang inspect vazio")
+    _ = start_command("run drive --to to --again \{mapa.png,vazio}")
+    wait(650ms)
+    power_loss()
+
+    write_file("faults", "fail open mapa.png")
+    expect run_rescue().exit_code == 0
+    expect_all_rescued()
+  })
+}
+
+test "whatever fails, a file has its old copy or a whole fresh one, and only that ends the job"
+    with scenarios {
+  set_time_limit(120s)
+  with_drive(() => {
+    old_copy = rescue_junk(is_whole: each(true, false))
+    write_file("to/rescued/atas/junho.txt", "my own notes")
+    result = simulate(() => run_rescue("--again mapa.png"))
+    power_loss()
+
+    fresh_copy = "to/{destination.copy_path("mapa.png", 1)}"
+    is_replaced = read_file_bytes("to/rescued/mapa.png") == pattern(map_size)
+    expect is_replaced or result.exit_code != 0
+    expect is_replaced
+      or read_file_bytes("to/{old_copy}") == junk()
+      or read_file_bytes(fresh_copy) == pattern(map_size)
+    is_asked = saved_events().any(event => event is :asked_again(_))
+    expect is_asked or not result.stderr.contains("will be read again")
+    if not is_asked { return }
+
+    // The old copy mustn't pass for this one.
+    if each(true, false) { remove_file(fresh_copy) }
+    expect run_rescue("--tries 9").exit_code == 0
+    power_loss()
+    expect read_file_bytes("to/rescued/mapa.png") == pattern(map_size)
+      and names_in("to/incomplete").is_empty()
+    expect read_file("to/rescued/atas/junho.txt") == "my own notes"
+  })
+}
+
+test "of several runs that ask for a file at once, one reads it again" with scenarios {
+  with_drive(() => {
+    _ = rescue_junk(is_whole: true)
+    write_file("faults", "200 anything")
+    results = tasks.map_index(3, _ => run_rescue("--again mapa.png"))
+    expect results.count(result => result.exit_code == 0) == 1
+    expect results.count(result => result.stderr.contains("another rescue is using")) == 2
+    expect attempts_on("mapa.png") == 4
     expect_all_rescued()
   })
 }

@@ -70,7 +70,12 @@ fn Session.save(edit self) {
   @destination.sync()
   @date_whole_copies()
   @journal.save()
+  has_fresh_copy = @to_place.any(id => @plan.catalog.entries[id].times_asked > 0)
   @place_ready_entries()
+
+  // In the tree, a fresh copy can't be told from the old one. If its move were forgotten, all of
+  // the file would be read once more.
+  if has_fresh_copy { @journal.save() }
   @saved_at = Clock.monotonic()
 }
 
