@@ -1039,26 +1039,27 @@ fn Fault.words(self) -> Text {
   }
 }
 
-fn Visit.carry_out(self, options: Str = "") {
+// Returns the run's exit code, unless it was cut off.
+fn Visit.run(self, options: Str) -> Int? {
   lines = @faults.map(((fault, hangs)) => "{if hangs { "hang" } else { "fail" }} {fault.words()}")
   write_file("faults", lines.join("\n"))
   process = start_command("run drive --to to --timeout 5s --tries {@tries} {options}")
   if process.wait_for_exit(if @cut is :finished { 10m } else { 1s * (@seconds / 4 + 1) })
       is some(code) {
-    expect code
-      == if Victim.all.all(victim => read_file_bytes("to/rescued/{victim.path}") is not none) {
-        0
-      } else {
-        1
-      }
-
-    return
+    return code
   }
 
   expect @cut is not :finished
   if @cut is :killed { process.signal(:kill) }
   if @cut is :ctrl_c { process.signal(:int) }
   if @cut is :power_cut { power_loss() } else { expect process.wait_for_exit(2s) is not none }
+  none
+}
+
+fn Visit.carry_out(self, options: Str = "") {
+  code = @run(options) else return
+  is_all_there = Victim.all.all(victim => read_file_bytes("to/rescued/{victim.path}") is not none)
+  expect code == if is_all_there { 0 } else { 1 }
 }
 
 // Returns the ranges that the map calls recovered, having compared them with the source.
@@ -1701,5 +1702,73 @@ test "of several runs that ask for a file at once, one reads it again" with scen
     expect results.count(result => result.stderr.contains("another rescue is using")) == 2
     expect attempts_on("mapa.png") == 4
     expect_all_rescued()
+  })
+}
+
+type Growth = Int where -2 <= it <= 2
+data Return { visit: Visit, limits: LimitLines, again: Scope?, grows_by: Growth? }
+type Returns = List<Return> where 1 <= it.size <= 3
+
+fn Victim.in_tree(self) -> List<u8>? { read_file_bytes("to/rescued/{@path}") }
+fn Victim.on_drive(self) -> List<u8> { read_file_bytes("drive/{@path}") else panic("it's gone") }
+
+// The files that the history shows to have been examined, and that the scope covers.
+fn on_record(scope: Scope) -> List<Victim> {
+  history = run_command("history to").stdout
+  Victim.all.filter(victim => {
+    scope.covered.words().has(victim.path) and history.contains("examine \"{victim.path}\": ok")
+  })
+}
+
+test "however the runs go, just what's asked for is read again, and it's fresh by the exit with 0" (
+  first: Visit,
+  returns: Returns,
+) with scenarios {
+  set_time_limit(120s)
+  with_victims(_ => {
+    first.carry_out()
+    var waiting = Set<Victim>()
+    for Return { visit, limits, again, grows_by } in returns {
+      for victim in Victim.all {
+        if victim.in_tree() is some(bytes) {
+          garble("rescued/{victim.path}", bytes.map(_ => u8(0)))
+        }
+      }
+
+      asked: List<Victim> = if again is some(scope) { on_record(scope) } else { [] }
+      for victim in asked {
+        waiting.add(victim)
+        if grows_by is some(more) {
+          write_file("drive/{victim.path}", pattern(victim.size + more))
+        }
+      }
+
+      before = Victim.all.map(victim => victim.in_tree())
+      write_limits(limits)
+      code = visit.run("--limits limits {again.map(scope => "--again {scope.pattern}") else ""}")
+      expect (code == 2) == (again is not none and asked.is_empty())
+      if code == 2 { continue }
+
+      map = run_command("map to").stdout
+      for i, victim in Victim.all {
+        is_fresh = victim.in_tree() == victim.on_drive()
+        tries = latest_attempts().filter(((_, path)) => path == victim.path)
+        expect tries.all(((round, _)) => round <= tries_by_hand(victim.path, limits, visit.tries))
+        expect is_fresh or victim.in_tree() == before[i]
+        if not waiting.has(victim) {
+          expect before[i] is none or (tries.is_empty() and not is_fresh)
+        } else if section_in(map, victim.path) is none {
+          expect is_fresh
+          _ = waiting.swap_remove(victim)
+        }
+      }
+
+      expect code != 0 or waiting.is_empty()
+    }
+
+    _ = checked_forecast("")
+    write_file("faults", "")
+    expect run_rescue("--tries 5").exit_code == 0 and names_in("to/incomplete").is_empty()
+    for victim in waiting { expect victim.in_tree() == victim.on_drive() }
   })
 }
