@@ -17,3 +17,7 @@ END
 timeout -s KILL 45 "$PROGRAM" run drive --to to > out
 grep -qF 'Files: 1 whole, 0 incomplete.' out
 [ "$(find to/rescued -mindepth 501 -type f -execdir cat {} +)" = bottom ]
+
+find drive -type f -execdir sh -c 'echo changed > file' \;
+timeout -s KILL 45 "$PROGRAM" run drive --to to --again file > out
+[ "$(find to/rescued -mindepth 501 -type f -execdir cat {} +)" = changed ]

@@ -206,3 +206,17 @@ forecast = subprocess.run(command, check=True, capture_output=True, text=True).s
 failing = Run("--limits limits", dead)
 assert forecast.splitlines()[1:] == [f'{len(failing.reads)} "mapas/rua.png"']
 assert len(failing.reads) == 5 * MIB // BLOCK + 1
+
+# A file that's asked for again keeps its old copy through a kill and a bad block, and is then
+# finished without the option. No other file is read.
+assert Run("--tries 9", []).code == 0
+with open("to/rescued/atas/junho.odt", "wb") as file:
+    file.write(b"saved over")
+hang, fail = [[("atas/junho.odt", 10 * BLOCK, how)] for how in ["hang", "fail"]]
+runs = [Run("--again /atas --timeout 1h", hang, signal_at_hang=signal.SIGKILL), Run("", fail)]
+assert read("to/rescued/atas/junho.odt") == b"saved over"
+runs.append(Run("--tries 5", []))
+assert [run.code for run in runs] == [-signal.SIGKILL, 1, 0]
+assert {path for run in runs for path, _, _ in run.reads} == {"atas/junho.odt"}
+subprocess.run(["diff", "-r", "drive", "to/rescued"], check=True)
+assert os.listdir("to/incomplete") == []

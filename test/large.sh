@@ -36,3 +36,15 @@ grep -qxF 'Left out: 30000.' out
 total=276701161105643274210000
 [ "$(head -n 1 forecast)" = "Attempts: $total. Time if all hang: $total:00:00." ]
 [ "$(wc -l < forecast)" = 30001 ]
+
+# All the small files can be asked for again, and none is replaced that the pattern doesn't cover.
+mv drive first/many
+mv first drive
+head -c 1000 /dev/urandom >> drive/large
+for name in large many/xaaaaa many/xabaaa; do echo oops > "to/rescued/$name"; done
+"$PROGRAM" run drive --to to --again /many > again
+grep -qF 'Files: 30,002 whole, 0 incomplete.' again
+[ "$(cat to/rescued/large)" = oops ]
+"$PROGRAM" run drive --to to --again large > again
+diff -r drive to/rescued
+[ -z "$(ls -A to/incomplete)" ]

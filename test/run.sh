@@ -26,3 +26,18 @@ diff -r drive to/rescued
 [ "$(stat -c %y drive/atas/junho.txt)" = "$(stat -c %y to/rescued/atas/junho.txt)" ]
 [ -x to/rescued/atas/junho.txt ]
 [ "$(stat -c %a to)" = 700 ]
+
+# Whatever has been done to the copies, they're all replaced, and no link is followed.
+echo mine > mine
+ln -sf ../../../mine to/rescued/atas/junho.txt
+ln -f mine to/rescued/-x
+echo edited > to/rescued/empty
+echo edited > "to/rescued/$(printf 'S\343o')"
+chmod 444 to/rescued/empty
+rm -r to/rescued/mapas
+"$PROGRAM" run drive --to to --again '*' > again
+diff out again
+diff -r drive to/rescued
+[ "$(cat mine)" = mine ]
+[ -z "$(ls -A to/incomplete)" ]
+[ -x to/rescued/atas/junho.txt ]
