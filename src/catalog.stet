@@ -155,6 +155,10 @@ pub type Catalog {
   claim every entry in @entries {
     if entry.is_placed { entry.content is not :unknown(_) }
   }
+  // What was asked for again can only be finished as a file.
+  claim every entry in @entries {
+    if entry.times_asked > 0 { entry.content is :unknown(_) | :file(_) }
+  }
   // A name is only passed over as known if it has an entry.
   claim every path in @paths {
     any entry in @entries { entry.path == path }
@@ -320,6 +324,14 @@ pub fn Catalog.apply(edit self, event: Event) {
   }
 
   claim every id in (old @entries.size)..@entries.size { @entries[id].held_until == 0 }
+
+  // Nothing counts as asked for again unless it was, and no request is ever forgotten.
+  claim if succeeds {
+    @entries[about].times_asked
+      == (old @entries)[about].times_asked + if event is :asked_again(_) { 1 } else { 0 }
+  }
+
+  claim every id in (old @entries.size)..@entries.size { @entries[id].times_asked == 0 }
 
   // Every name that's found gets an entry, and keeps it.
   claim if succeeds and event is :found(folder, names) {

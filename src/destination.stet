@@ -297,6 +297,34 @@ fn Destination.move(
   edit changed: Set<Text>,
   edit listings: Listings,
 ) {
+  // Only a file that was asked for again replaces or removes anything, and only under its own
+  // names.
+  claim before io.Folder.rename(_, from, to) {
+    entry.times_asked > 0 and from == current_copy(entry) and to == tree_path(entry.path)
+  }
+
+  claim before io.Folder.remove(_, name) {
+    entry.times_asked > 0
+      and any number in 0..=entry.times_asked { name == copy_path(entry.path, number) }
+  }
+
+  claim never uses files except [
+    files.read,
+    io.Folder.rename,
+    io.Folder.rename_new,
+    io.Folder.remove,
+    io.Folder.create_new,
+    io.File.resize,
+    keep_time,
+  ]
+
+  // Whatever is in the tree already, it only succeeds by moving the fresh copy there.
+  claim if succeeds and entry.times_asked > 0 {
+    io.Folder.rename returned _ or any io.Folder.rename_new(_, from, to) returned _ {
+      from == current_copy(entry) and to == tree_path(entry.path)
+    }
+  }
+
   (name, target) = (current_copy(entry), tree_path(entry.path))
   if entry.times_asked > 0 {
     @replace_old_copies(entry, file, edit listings)

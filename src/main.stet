@@ -77,6 +77,16 @@ claim before Plan.apply(plan, event) {
   }
 }
 
+// A file is only asked for again if the pattern chose it, and before the run has saved the map or
+// copied anything.
+claim before Plan.apply(_, event) {
+  if event is :asked_again(id) { last files_to_read_again returned ids and ids.has(id) }
+}
+
+claim before Plan.apply(_, event) {
+  if event is :asked_again(_) { Destination.write never called and save_map never called }
+}
+
 // A read only counts as good once that span has been written to that file's copy.
 claim before Plan.apply(plan, event) {
   if event is :tried(Attempt { job, outcome: :copied, .. }) {
@@ -254,6 +264,13 @@ fn open_session(
     last new_names_at_top returned seen and joining == seen and (may_have_moved or seen.is_empty())
   }
 
+  // It asks again for each file on record that the pattern covers, and for nothing else.
+  claim before Session.begin(session, _, _, ids) {
+    every id, entry in session.plan.catalog.entries {
+      ids.has(id) == (asked_for is some(pattern) and again.asks_for(pattern, entry))
+    }
+  }
+
   if asked_for is some(pattern) { check_covers_a_file(to, pattern) }
   prepare_destination(to)
   (journal, catalog) = Journal.open(to) catch error.Error { cause: :busy, .. } {
@@ -285,6 +302,15 @@ fn open_session(
 fn rescue(source: Path, to: Path, options: Options, edit interrupt: Interrupt) -> Ending {
   // Nothing is created until a reader has seen that the source and the destination are apart.
   claim before open_session { Drive.probe returned _ }
+
+  // The pattern is the option's.
+  claim before open_session(_, _, _, _, _, given, _, _) {
+    if options.again is some(wanted) {
+      last read_again(text) returned pattern and text == wanted and identical(given, some(pattern))
+    } else {
+      given is none
+    }
+  }
 
   // It goes by its own limits, and no earlier run's.
   claim before Plan.new(_, _, given) { last limits_from returned own and identical(given, own) }

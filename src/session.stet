@@ -119,11 +119,17 @@ pub fn Session.begin(edit self, source: Str, new_names: [Name], again: [EntryId]
     any Session.note(_, event) returned _ { event is :found(0, names) and names == new_names }
   }
 
+  // The request is saved before the run goes on.
+  claim if succeeds {
+    Session.ask_again(ids: again) returned _
+      and after Session.ask_again returned _ { Journal.save returned _ }
+  }
+
   if @plan.catalog.cut_off_attempt() is some(attempt) { @record(attempt) }
   @note(:started(source, Clock.now()))
   if not @plan.limits.text.is_empty() { @note(:limited(@plan.limits.text)) }
   if not new_names.is_empty() { @note(:found(0, new_names)) }
-  for id in again { @note(:asked_again(id)) }
+  @ask_again(again)
   for id in 0..@plan.catalog.entries.size {
     @check_copy(id)
     if @plan.catalog.entries[id].is_ready_to_place() { @to_place.add(id) }
@@ -137,6 +143,12 @@ pub fn Session.begin(edit self, source: Str, new_names: [Name], again: [EntryId]
       "{again.size.with_noun("file", "files")} will be read again. Later runs go on without --again"
     )
   }
+}
+
+fn Session.ask_again(edit self, ids: [EntryId]) {
+  claim every id in ids { Session.note(event: :asked_again(id)) returned _ }
+
+  for id in ids { @note(:asked_again(id)) }
 }
 
 fn Session.check_copy(edit self, id: EntryId) {
