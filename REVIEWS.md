@@ -98,3 +98,90 @@ These follow README.md, NOTES.md or the ticket, but could hurt a user. I saw eac
   its files are on record and could still be read.
 
 I didn't try the gap that README.md names for a copy that can be neither synced nor replaced.
+
+## 2027-01-07, a second look, of 374dc2a
+
+The code is the same as in the review above, so its five bugs stand. I looked where it didn't.
+
+### What I tried
+All of it was with the built program. Failures were injected into its system calls. These went well:
+- Damaged listings: only `.` and `..` before an error, unknown or wrong kinds, repeated names, and
+  names that are empty, too long or have a slash.
+- Every Unicode character in a name, with only 64 open files allowed, and 400,000 files in one folder
+  (58 s, 560 MiB of memory).
+- Four first runs at once, 25 times. Then about 480 runs, many with `--again`, and 107 of them stopped
+  by a signal, beside 11,700 maps and forecasts. The tree ended the same as the drive. 46 of the maps
+  and forecasts exited with 2, and said to try again.
+- 500 random files of limits, against a model written from README.md.
+- Destinations reached through `..` or a link, or that lack `renameat2`, hard links or `chmod`, kernels
+  without `openat2` or `statx`, `nohup`, and options' files that are pipes.
+- A copy that can be neither synced nor replaced. I then zeroed part of it, and the next run read that
+  again. I had no disk that drops the blocks a second time, which is the gap that README.md names.
+
+I didn't try a real failing drive, a real power cut, or a disk that ignores capitals.
+
+### Bugs, worst first
+None of them loses data. The long times were much the same with `stet build` and `stet release`.
+
+**1. A sparse file takes minutes, and the files after it wait.** A virtual machine's disk is one.
+
+    echo x > drive/a.img; truncate -s 100G drive/a.img; echo ata > drive/z.txt
+    rescue run drive --to to
+
+- Right: seconds. The folder takes up 16 KiB, `cp -r` copies it in 3 ms, and the spec has the easy
+  data taken first.
+- Seen: 331 s, with the right answer. `z.txt` was only read at the very end.
+
+**2. A large file with many bad blocks slows every command.** Rescue one file of 3,000 MiB, in which a
+read fails at once with EIO if it touches any of 38,400 random blocks of 4 KiB, which is 5% of them.
+
+- Right: `map`, `forecast` and a run with nothing to try take seconds. The journal is 32 MiB, and a
+  run with nothing to try on one of 110 MiB, for 400,000 good files, takes 1 s.
+- Seen: each takes about a minute (55 to 64 s), and the first run used 6 minutes of processor time.
+  The time grows as the square of the damage: `map` takes 0.1 s at 128 MiB, and 2.2 s at 700 MiB.
+
+**3. The closing line can give a number of tries that tries nothing.**
+
+    strace -f -o /dev/null -P "$PWD/drive/atas/jan.txt" -e inject=preadv2:error=EIO \
+      rescue run drive --to to --tries 8
+    rescue run drive --to to
+    rescue run drive --to to --tries 5
+
+- Right: the second run says "more than --tries 8", since earlier runs' tries count.
+- Seen: it says "To try again, run it with more than --tries 4". The third does as it's told, reads
+  nothing, and says "more than --tries 5". Both also say that "another drive needs its own
+  destination". `--tries 9` rescues the file. The same advice is given when all that's left is "not
+  moved" because its name is taken, which no number of tries mends.
+
+### For the owner to decide
+README.md and NOTES.md allow these, but they could hurt a user. I saw each.
+- **A drive that's swapped during a run isn't noticed.** I put another folder at the source's path, with
+  the same names and a new one, while a read was slow. Its `atas/jan.txt` went to `rescued/`, with no
+  warning and exit 0. With the right drive back, the next run exits with 0 too, and keeps that copy.
+- **A drive that has gone uses up every try, if its top folder can still be listed.** Linux may list it
+  from its cache. With each read after the first failing with "no such device", one file of 200 MiB
+  took 105,000 attempts and 152 s, and the run exited with 1, not 3. Once the drive was back, the same
+  command read nothing, and `--tries 5` read the rest in pieces of 4 KiB. A stray file in an empty
+  mount point also keeps a run from stopping.
+- **A folder that once listed short can't be listed again.** If `atas/` seems empty to the first run,
+  that exits with 0. Neither `--tries`, `--moved` nor `--again '*'` then finds its files, and each exits
+  with 0. Only a second destination does.
+- **One wrong byte in the journal ends the rescue.** `run` exits with 3, and says to restore a backup
+  and see `stet doc BACKUPS`. `map` exits with 2. With the journal moved away, the run is refused, so
+  the partial copies can't be finished. Damage at the very end is cut off with a warning, but that can
+  drop a saved `--again`, and the run then exits with 0 and the bad copy.
+- **A partial file can't be finished once its time has shifted,** as when a FAT drive is mounted under
+  another time zone. One that lacked 4 KiB of 3 MiB only got "it has changed since it was first seen".
+  The way on is to read all of it again, from a drive that's failing.
+- **One file that doesn't fit holds up the rest.** If the destination refuses a copy's length as "disk
+  full", as one without sparse files may, each run stops there with 3. Two tiny files after it were
+  never examined. The message doesn't say that a limit of 0 would get past it.
+- **Slow reads that succeed are never put off.** A file of 20 MiB whose reads each took 0.9 s, under
+  `--timeout 1s`, was read to its end before the next name was examined.
+- **Private files can become readable by all.** If `to` was made beforehand with mode 755, a file of
+  mode 644 in a folder of mode 700 ends up in one of 755, with no warning.
+- **A second `--limits` silently replaces the first,** so what the first left out is read.
+- **A destination that can't set times may take nothing.** If it answers ENOSYS or EINVAL, a run stops
+  at its first copy with 3. With EPERM or EOPNOTSUPP it goes on.
+- **A failed sync fills in a copy's gaps.** A partial copy of a sparse file, with 3 MiB of data and a
+  length of 2 GiB, then took up all 2 GiB, on a disk that had just failed.
